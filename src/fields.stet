@@ -1,0 +1,72 @@
+// The syntax of a delivery report (RFC 3464, section 2.1): blocks of "Name: value" fields, with
+// blank lines between the blocks. This module doesn't know what any field means.
+
+// The name is in lower case, and the value is unfolded and trimmed.
+pub data Field { name: Text, value: Text }
+
+pub type Block = List<Field>
+
+const name_characters =
+  ascii_set_where(c => c is 'a'..='z' | 'A'..='Z' | '0'..='9' | '-' | '_' | '.')
+
+// Returns whether the text could name a field, or a value's type such as "rfc822".
+pub fn is_name(text: Str) -> Bool {
+  not text.is_empty() and text[0].is_letter() and text.bytes.skip(0, name_characters) == text.size
+}
+
+// Returns the field that begins on this line, if one does.
+pub fn field_on(line: Str) -> Field? {
+  (before, some(value)) = line.cut(':') else return none
+  name = before.trim_end()
+  if not is_name(name) { return none }
+  Field { name: name.lower_ascii(), value: value.trim() }
+}
+
+// Adds a further line of the value. The fold and its indentation become one space.
+fn Field.continue_with(edit self, line: Str) {
+  piece = line.trim()
+  if not @value.is_empty() and not piece.is_empty() { @value.push(' ') }
+  @value.add(piece)
+}
+
+// Only an empty line ends a block. A line of spaces is part of a fold, as in RFC 5322, section 4.2.
+pub fn blocks(lines: [Str]) -> List<Block> {
+  lines.split_where(line => line.is_empty()).map(run => unfold(run)).filter(block => block.size > 0)
+}
+
+fn unfold(lines: [Str]) -> Block {
+  var block = Block()
+  for line in lines {
+    if field_on(line) is some(field) {
+      block.push(field)
+    } else if edit block.last() is some(field) {
+      field.continue_with(line)
+    }
+  }
+
+  block
+}
+
+// Returns the value without its comments, which are in parentheses and may nest. Parentheses in a
+// quoted string are kept. So is the whole value if a comment never ends.
+pub fn without_comments(value: Str) -> Text {
+  var kept = "", depth = 0, is_quoted = false, is_escaped = false
+  for c in value.chars {
+    was_in_comment = depth > 0
+    if is_escaped {
+      is_escaped = false
+    } else {
+      match c {
+        '\\' => is_escaped = true
+        '"' if depth == 0 => is_quoted = not is_quoted
+        '(' if not is_quoted => depth += 1
+        ')' if depth > 0 => depth -= 1
+        else => {}
+      }
+    }
+
+    if not was_in_comment and depth == 0 { kept.push_char(c) }
+  }
+
+  if depth > 0 { value.trim() } else { kept.trim() }
+}
