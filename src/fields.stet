@@ -47,6 +47,28 @@ fn unfold(lines: [Str]) -> Block {
   block
 }
 
+// Returns the value of the first field with this name, or none if it's missing or empty.
+pub fn value_of(block: [Field], name: Str) -> Text? {
+  field = try block.first_where(field => field.name == name)
+  if field.value.is_empty() { none } else { field.value }
+}
+
+// A value such as "rfc822; ann@example.com". Its type is in lower case.
+pub data Typed { type_name: Text?, text: Text }
+
+// Some servers leave the type out, so a semicolon counts only if it follows a single word.
+pub fn typed(value: Str) -> Typed {
+  (before, after) = value.cut(';')
+  type_name = without_comments(before).lower_ascii()
+  if after is some(text) and is_name(type_name) { return Typed { type_name, text: text.trim() } }
+  Typed { type_name: none, text: value }
+}
+
+// Returns the server that a field such as Remote-MTA names.
+pub fn server_name(block: [Field], name: Str) -> Text? {
+  without_comments(typed(try value_of(block, name)).text)
+}
+
 // Returns the value without its comments, which are in parentheses and may nest. Parentheses in a
 // quoted string are kept. So is the whole value if a comment never ends.
 pub fn without_comments(value: Str) -> Text {

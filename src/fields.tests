@@ -51,3 +51,9 @@ test "comments are removed" {
   expect without_comments(`"ann (home)"@example.com (Ann)`) == `"ann (home)"@example.com`
   expect without_comments("ann(home@example.com") == "ann(home@example.com"
 }
+
+test "a value's type is optional" {
+  expect typed("SMTP (x) ; 550 no; sorry") == Typed { type_name: "smtp", text: "550 no; sorry" }
+  expect typed("550 no; sorry") == Typed { type_name: none, text: "550 no; sorry" }
+  expect typed("ann@example.com") == Typed { type_name: none, text: "ann@example.com" }
+}

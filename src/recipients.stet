@@ -1,0 +1,97 @@
+// One recipient's record, from their fields in the report (RFC 3464, section 2.3).
+import json { Json }
+import ./fields { Field, Typed, value_of }
+import ./outcomes { Outcome, StatusClass }
+
+// The flaws that a record was read in spite of. README.md explains each one.
+pub type Warning = no_final_recipient | unclear_action | unclear_status | repeated_field
+
+pub data Recipient {
+  address: Text,
+  address_type: Text?,
+  original_address: Text?,
+  outcome: Outcome,
+  status: Text?,
+  status_class: StatusClass?,
+  explanation: Text?,
+  explanation_type: Text?,
+  remote_mta: Text?,
+  last_attempt_date: Text?,
+  will_retry_until: Text?,
+  final_log_id: Text?,
+  warnings: List<Warning>,
+}
+
+pub Recipient is Json { writes_null = true }
+
+const field_names: List<Text> = [
+  "original-recipient", "final-recipient", "action", "status", "remote-mta", "diagnostic-code",
+  "last-attempt-date", "final-log-id", "will-retry-until",
+]
+
+// Whether RFC 3464 defines this field for a recipient.
+pub fn is_recipient_field(field: Field) -> Bool { field_names.has(field.name) }
+
+// Returns none if the fields have no address.
+pub fn from_fields(block: [Field]) -> Recipient? {
+  claim if result is some(recipient) and recipient.outcome == :failed {
+    outcomes.says_only(block, "failed") and not outcomes.mentions_delay(block)
+  }
+
+  claim if result is some(recipient) and outcomes.says_only(block, "delayed") {
+    recipient.outcome == :delayed
+  }
+
+  final = address_in(block, "final-recipient")
+  original = address_in(block, "original-recipient")
+  address = try (final else original)
+  status = outcomes.parse_status(value_of(block, "status") else "")
+  outcome = outcomes.decide(block, status?.class)
+  diagnostic = value_of(block, "diagnostic-code").map(value => fields.typed(value))
+
+  var warnings = List<Warning>()
+  if final is none { warnings.push(:no_final_recipient) }
+  if outcome == :unknown { warnings.push(:unclear_action) }
+  if status is none { warnings.push(:unclear_status) }
+  if has_repeated_field(block) { warnings.push(:repeated_field) }
+
+  Recipient {
+    address: address.text,
+    address_type: address.type_name,
+    original_address: original?.text,
+    outcome,
+    status: status?.code,
+    status_class: status?.class,
+    explanation: diagnostic?.text,
+    explanation_type: diagnostic?.type_name,
+    remote_mta: fields.server_name(block, "remote-mta"),
+    last_attempt_date: value_of(block, "last-attempt-date"),
+    will_retry_until: value_of(block, "will-retry-until"),
+    final_log_id: value_of(block, "final-log-id"),
+    warnings,
+  }
+}
+
+fn has_repeated_field(block: [Field]) -> Bool {
+  field_names.any(name => block.count(field => field.name == name) > 1)
+}
+
+// Other types of address, such as X.400's, have their own syntax and are left as they're written.
+fn address_in(block: [Field], name: Str) -> Typed? {
+  var address = fields.typed(try value_of(block, name))
+  if (address.type_name else "rfc822") is "rfc822" | "utf-8" {
+    address.text = bare_address(address.text)
+  }
+
+  if address.text.is_empty() { none } else { address }
+}
+
+// Removes the comments from an Internet address, and any angle brackets around it.
+fn bare_address(written: Str) -> Text {
+  address = fields.without_comments(written)
+  if address.strip_prefix("<") is some(rest) and rest.strip_suffix(">") is some(inside) {
+    return inside.trim()
+  }
+
+  address
+}

@@ -1,0 +1,54 @@
+fn recipient_in(text: Str) -> Recipient? { from_fields(fields.blocks(text.lines())[0]) }
+
+test "every field is read" {
+  text = """
+    Original-Recipient: rfc822;Ann@example.org
+    Final-Recipient: RFC822; ann@example.com
+    Action: delayed
+    Status: 4.2.2 (mailbox full)
+    Remote-MTA: dns; mx.example.com (192.0.2.1)
+    Diagnostic-Code: smtp; 452 4.2.2 Mailbox full (over quota);
+      try later
+    Last-Attempt-Date: Wed, 6 Jan 2027 10:00:00 +0000
+    Final-Log-ID: 4F2A
+    Will-Retry-Until: Fri, 8 Jan 2027 10:00:00 +0000
+    X-Extension: ignored
+    """
+  expect recipient_in(text) == Recipient {
+    address: "ann@example.com",
+    address_type: "rfc822",
+    original_address: "Ann@example.org",
+    outcome: :delayed,
+    status: "4.2.2",
+    status_class: :temporary,
+    explanation: "452 4.2.2 Mailbox full (over quota); try later",
+    explanation_type: "smtp",
+    remote_mta: "mx.example.com",
+    last_attempt_date: "Wed, 6 Jan 2027 10:00:00 +0000",
+    will_retry_until: "Fri, 8 Jan 2027 10:00:00 +0000",
+    final_log_id: "4F2A",
+    warnings: [],
+  }
+}
+
+test "an Internet address loses its brackets and comments, and keeps its case" {
+  written =
+    each("rfc822; <Ann@x.org>", "rfc822;\n Ann@x.org (Ann; home)", "Ann@x.org", "<Ann@x.org>")
+  expect recipient_in("Final-Recipient: {written}")?.address == "Ann@x.org"
+}
+
+test "another type of address is left alone" {
+  expect recipient_in("Final-Recipient: x400; /S=Lee(a)/")?.address == "/S=Lee(a)/"
+}
+
+test "there's no record without an address" {
+  expect recipient_in("Final-Recipient: {each("", "rfc822;", "rfc822; <>")}\nAction: failed")
+    is none
+}
+
+test "flaws are listed as warnings" {
+  recipient = recipient_in("Original-Recipient: rfc822; ann@x.org\nStatus: 550\nStatus: 5.1.1")
+  expect recipient?.address == "ann@x.org"
+  expect recipient?.warnings
+    == [:no_final_recipient, :unclear_action, :unclear_status, :repeated_field]
+}
