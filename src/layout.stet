@@ -1,0 +1,65 @@
+// Finds a bounce's own report among its MIME parts.
+//
+// This isn't a search of the tree. It looks only where RFC 6522 puts the report: as the second
+// part, after a note for people to read, or as the first if there's no note. Whatever comes later
+// may be the returned message, however it's labeled.
+import extra/mime { Part }
+
+// A `wrapper` is what a gateway puts around a bounce to add a footer or a signature. Some servers
+// use one in place of multipart/report too.
+type Kind = report | returned_message | bounce | wrapper | other
+
+table kind_of_type(content_type: Str) -> Kind {
+  "message/delivery-status" or "message/global-delivery-status" => :report
+  "message/rfc822" or "message/global"    => :returned_message
+  "text/rfc822-headers" or "message/global-headers" => :returned_message
+  "multipart/report"                      => :bounce
+  "multipart/mixed" or "multipart/signed" => :wrapper
+  else                                    => :other
+}
+
+fn kind(part: Part) -> Kind { kind_of_type(part.headers.content_type()) }
+
+// A part with a mail's own fields is a message that was pasted in with no label around it.
+fn is_returned(part: Part) -> Bool {
+  kind(part) == :returned_message
+    or part.headers.get("from") is not none
+    or part.headers.get("received") is not none
+}
+
+// Whether `found` is below `parent`, and neither it nor any part on the way down to it is a
+// returned message or comes after one.
+spec fn is_outside_returned(parent: Part, found: Part) -> Bool {
+  kind(parent) != :returned_message and any at in 0..parent.parts.size {
+    (every earlier in 0..=at { not is_returned(parent.parts[earlier]) })
+      and (identical(parent.parts[at], found) or is_outside_returned(parent.parts[at], found))
+  }
+}
+
+// Whether these are a note and then a report, as RFC 6522 lays them out.
+spec fn is_standard(message: Part) -> Bool {
+  kind(message) == :bounce
+    and message.parts.size >= 2
+    and kind(message.parts[0]) == :other
+    and kind(message.parts[1]) == :report
+    and not is_returned(message.parts[0])
+    and not is_returned(message.parts[1])
+}
+
+pub fn own_report(message: Part) -> read Part? {
+  claim if result is some(found) {
+    kind(found) == :report and is_outside_returned(message, found)
+  }
+
+  claim if is_standard(message) { result is some(found) and identical(found, message.parts[1]) }
+
+  if kind(message) is not :bounce | :wrapper { return none }
+
+  first = try message.parts.get(0)
+  if is_returned(first) { return none }
+  if kind(first) == :report { return first }
+  if kind(message) == :wrapper and own_report(first) is some(wrapped) { return wrapped }
+
+  second = try message.parts.get(1)
+  if kind(second) == :report and not is_returned(second) { second } else { none }
+}

@@ -1,0 +1,31 @@
+// Builds mail for the tests.
+
+pub const note = "Content-Type: text/plain\n\nYour mail couldn't be delivered.\n"
+
+pub fn multipart(subtype: Str, boundary: Str, parts: [Text]) -> Text {
+  var text = "Content-Type: multipart/{subtype};\n\tboundary=\"{boundary}\"\n\n"
+  for part in parts { text.add("--{boundary}\n{part}\n") }
+  text + "--{boundary}--\n"
+}
+
+// A message/delivery-status part, for one recipient.
+pub fn report(address: Str, action: Str = "failed") -> Text {
+  """
+    Content-Type: message/delivery-status
+
+    Reporting-MTA: dns; mx.example.net
+
+    Final-Recipient: rfc822; {address}
+    Action: {action}
+    Status: 5.1.1
+
+    """
+}
+
+pub fn bounce(boundary: Str, parts: [Text]) -> Text {
+  "From: MAILER-DAEMON@example.net\n" + multipart("report", boundary, parts)
+}
+
+pub fn returned(message: Str, label: Str = "message/rfc822") -> Text {
+  "Content-Type: {label}\n\n{message}"
+}
