@@ -14,5 +14,5 @@ pub fn read(mail: [u8]) -> Report {
   (message, _) = mime.parse(mail, mime.Limits {})
   part = layout.own_report(message) else fail Unreadable.no_report
   body = part.decoded_body_strict() catch _ { fail Unreadable.bad_encoding }
-  reports.parse(body.utf8_lossy())
+  reports.parse(body.utf8_lossy(), is_cut_short: part.end == mail.size)
 }

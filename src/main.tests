@@ -1,4 +1,5 @@
 // These tests run the real main on a simulated machine.
+import tasks
 import server/scenarios { CommandResult, run_command, start_command }
 import ./samples { bounce, note, returned }
 
@@ -60,4 +61,22 @@ test "a reader that goes away ends the tool with 141" with scenarios {
     process.close_output()
     expect process.wait_for_exit(1m) == 141
   })
+}
+
+// Changes one byte of the example, or truncates it there.
+test "damaged input doesn't hang, reveal the inner report or fail delayed mail" (
+  position: u16,
+  new_byte: u8?,
+) {
+  var input = copy example.bytes
+  index = Int(position) % input.size
+  if new_byte is some(byte) { input[index] = byte } else { input.truncate(index) }
+  found = tasks.isolated(limits: tasks.Limits { cpu: :total(1s), memory: 1 << 28 }, () => {
+    bounces.read(input).recipients catch _ { [] }
+  })
+
+  for recipient in found {
+    expect not recipient.address.contains("carol")
+    expect not (recipient.address.contains("bob") and recipient.outcome == :failed)
+  }
 }

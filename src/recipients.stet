@@ -4,7 +4,12 @@ import ./fields { Field, Typed, value_of }
 import ./outcomes { Outcome, StatusClass }
 
 // The flaws that a record was read in spite of. README.md explains each one.
-pub type Warning = no_final_recipient | unclear_action | unclear_status | repeated_field
+pub type Warning =
+  | no_final_recipient
+  | unclear_action
+  | unclear_status
+  | repeated_field
+  | may_be_incomplete
 
 pub data Recipient {
   address: Text,

@@ -18,12 +18,53 @@ pub Summary is Json { writes_null = true }
 pub table Problem | message: Str {
   no_recipients   | "the report names no recipient"
   no_address      | "the report has a recipient's fields with no address, which were skipped"
+  runs_on         | "the report runs on into another part, and was read only that far"
+  cut_short       | "the message ends inside its report, so recipients may be missing"
 }
 
 pub data Report { summary: Summary, recipients: List<Recipient>, problems: List<Problem> }
 
-pub fn parse(text: Str) -> Report {
-  blocks = fields.blocks(text.lines())
+// `is_cut_short` means that the file ended before the report's part did.
+pub fn parse(text: Str, is_cut_short: Bool = false) -> Report {
+  var lines = text.lines()
+
+  // Half a line could hold half an address, or 5.1.1 in place of 5.1.10.
+  if is_cut_short and not text.ends_with("\n") { _ = lines.pop() }
+
+  own = own_lines(lines)
+  var report = parse_lines(own)
+  if own.size < lines.size {
+    report.note_early_end(:runs_on)
+  } else if is_cut_short {
+    report.note_early_end(:cut_short)
+  }
+
+  report
+}
+
+// If the boundary after a report is damaged or missing, the report's part takes in the returned
+// message. This returns the lines before that.
+fn own_lines(lines: [Str]) -> [Str] {
+  claim result.size <= lines.size and result == lines[..result.size]
+  claim every line in result { not begins_other_part(line) }
+  claim result.size == lines.size or begins_other_part(lines[result.size])
+
+  lines[..lines.find_where(line => begins_other_part(line)) else lines.size]
+}
+
+// Whether this is a boundary line, or a field that belongs to the header of a part or of a mail.
+fn begins_other_part(line: Str) -> Bool {
+  line.starts_with("--")
+    or (fields.field_on(line) is some(field) and field.name is "content-type" | "from" | "received")
+}
+
+fn Report.note_early_end(edit self, problem: Problem) {
+  @problems.push(problem)
+  if edit @recipients.last() is some(last) { last.warnings.push(:may_be_incomplete) }
+}
+
+fn parse_lines(lines: [Str]) -> Report {
+  blocks = fields.blocks(lines)
   var report = Report { summary: summarize(blocks.first() else []), recipients: [], problems: [] }
 
   // The first block is searched too, since some servers leave out the summary, or the blank line

@@ -48,3 +48,17 @@ test "fields with no address aren't given to a neighbor" {
 test "a report with no recipient is a problem" {
   expect parse(each("", summary)).problems == [:no_recipients]
 }
+
+test "a report ends where another part or message begins" {
+  sign = each("--b:1", "Content-Type: message/rfc822", "From: eve@x.org", "received: by x.org")
+  report = parse("{summary}\n{ann}{each("", "\n")}{sign}\n\n{summary}\n{bob}")
+  expect report.outcomes() == ["ann@x.org delayed"]
+  expect report.recipients[0].warnings == [:may_be_incomplete]
+  expect report.problems == [:runs_on]
+}
+
+test "half a line isn't read" {
+  report = parse("{bob}\nAction: failed\nFinal-Recipient: rfc822; ann@x.o", is_cut_short: true)
+  expect report.outcomes() == ["bob@x.org failed"]
+  expect report.problems == [:no_address, :cut_short]
+}
