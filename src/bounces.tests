@@ -1,5 +1,5 @@
 import codec
-import ./samples { bounce, note, report, returned }
+import ./samples { bounce, multipart, note, report, returned }
 
 fn with_encoded_report(encoding: Str, body: Str) -> Text {
   header = "Content-Type: message/global-delivery-status\nContent-Transfer-Encoding: {encoding}\n"
@@ -38,4 +38,73 @@ test "a damaged boundary doesn't let the returned message into the report" {
 test "a file that's cut short is a problem only if it ends in the report" {
   expect read(nested.cut_text("5.1.1").0).problems == [:cut_short]
   expect read(nested.cut_text("inner").0).problems.is_empty()
+}
+
+fn addresses_in(mail: Str) -> List<Text> {
+  found = read(mail) catch _ { return [] }
+  found.recipients.map(recipient => recipient.address)
+}
+
+test "a pasted message that shares the boundary isn't read as the bounce" {
+  parameter = each(`="b"`, `=3D"b"`, " = b")
+  pasted = bounce("b", [report("inner")]).replace(`="b"`, parameter)
+  expect read(bounce("b", [returned(pasted, "text/plain")])) fails :tangled
+  expect read("Content-Type: multipart/report; boundary=b\n\n{pasted}") fails :tangled
+
+  wrapped = multipart("report", "b", [returned(pasted, "text/plain")])
+  expect read(multipart("mixed", "m", [wrapped])) fails :tangled
+}
+
+test "a pasted message whose header has joined the bounce's isn't read as the bounce" {
+  inner = bounce("b", [note, report("inner")])
+  expect read("From: postmaster@x.org\nIt failed.\n{inner}") fails :tangled
+}
+
+test "a note may quote a boundary that only begins like the bounce's" {
+  quoting = "{note}Content-Type: multipart/mixed; boundary=\"b-2\"\n"
+  expect addresses_in(bounce("b", [quoting, report("outer")])) == ["outer"]
+}
+
+table Label | text: Str? {
+  whole     | "message/rfc822"
+  global    | "message/global"
+  headers   | "text/rfc822-headers"
+  pasted    | "text/plain"
+  bare      | none
+}
+
+// One bounce, in a chain where each returns the one before it. With only three boundaries, they
+// often share one.
+data Layer {
+  boundary: Boundary,
+  is_mixed: Bool,
+  has_note: Bool,
+  has_report: Bool,
+  is_closed: Bool,
+  label: Label,
+}
+
+type Boundary = a | ab | b
+
+fn Layer.around(self, original: Str, address: Str) -> Text {
+  var parts = List<Text>()
+  if @has_note { parts.push(note) }
+  if @has_report { parts.push(report(address)) }
+  parts.push(if @label.text is some(label) { returned(original, label) } else { original })
+
+  boundary = @boundary.name
+  body = multipart(if @is_mixed { "mixed" } else { "report" }, boundary, parts)
+  "From: MAILER-DAEMON@example.net\n"
+    + if @is_closed { body } else { body.trim_suffix("--{boundary}--\n") }
+}
+
+test "only the outermost report is read, however bounces are nested" (
+  outer: Layer,
+  inner: List<Layer>,
+) {
+  var original = "From: list@example.org\n\nHello\n"
+  for layer in inner { original = layer.around(original, "inner") }
+
+  expected: List<Text> = if outer.has_report { ["outer"] } else { [] }
+  expect addresses_in(outer.around(original, "outer")) == expected
 }

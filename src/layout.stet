@@ -63,3 +63,42 @@ pub fn own_report(message: Part) -> read Part? {
   second = try message.parts.get(1)
   if kind(second) == :report and not is_returned(second) { second } else { none }
 }
+
+// Whether the report may only seem to be the message's own, because another message was pasted in
+// ahead of it and the two have run together. Either the second's header has joined the first's, or
+// it uses the same boundary, so that its parts are read as the first's.
+pub fn is_tangled(message: Part, report: Part) -> Bool {
+  if message.headers.get_all("from").size > 1 { return true }
+
+  boundary = message.headers.param_lossy("content-type", "boundary") else return true
+  if declares_boundary(message.body[..report.start - message.body_start], boundary) { return true }
+
+  first = message.parts[0]
+  is_wrapped = first.start < report.start < first.end
+  is_wrapped and is_tangled(first, report)
+}
+
+const parameter_ends = ascii_set("\"; \t\r\n(")
+
+// Whether "boundary=" and this boundary are anywhere in the text, even in quoted-printable.
+fn declares_boundary(text: [u8], boundary: Str) -> Bool {
+  lowered = text.lower_ascii()
+  wanted = boundary.lower_ascii()
+  var rest = lowered[..]
+  while rest.cut_bytes("boundary") is (_, some(after)) {
+    rest = after
+    value = after.trim_start().strip_prefix("=") else continue
+    if begins_with_value(value, wanted) { return true }
+    if value.strip_prefix("3d") is some(decoded) and begins_with_value(decoded, wanted) {
+      return true
+    }
+  }
+
+  false
+}
+
+fn begins_with_value(text: [u8], value: Str) -> Bool {
+  written = text.trim_start()
+  after = (written.strip_prefix("\"") else written).strip_prefix(value) else return false
+  after.is_empty() or parameter_ends.has(after[0])
+}
