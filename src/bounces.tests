@@ -27,12 +27,13 @@ test "other mail has no report" {
 const nested = bounce("b", [note, report("outer"), returned(bounce("in", [note, report("inner")]))])
 
 test "a damaged boundary doesn't let the returned message into the report" {
-  damaged = each("", "--x\n", "\u{0}-b\n", " --b\n")
+  (damaged, is_stray) = each(("", false), ("--x\n", false), ("\u{0}-b\n", true), (" --b\n", true))
   found = read(
     nested.replace("--b\nContent-Type: message/rfc822", "{damaged}Content-Type: message/rfc822")
   )
   expect found.recipients.map(recipient => recipient.address) == ["outer"]
-  expect found.problems == [:runs_on]
+  problems: List<reports.Problem> = if is_stray { [:stray_text, :runs_on] } else { [:runs_on] }
+  expect found.problems == problems
 }
 
 test "a file that's cut short is a problem only if it ends in the report" {

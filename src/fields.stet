@@ -1,8 +1,9 @@
 // The syntax of a delivery report (RFC 3464, section 2.1): blocks of "Name: value" fields, with
 // blank lines between the blocks. This module doesn't know what any field means.
 
-// The name is in lower case, and the value is unfolded and trimmed.
-pub data Field { name: Text, value: Text }
+// The name is in lower case, and the value is unfolded and trimmed. Text that begins a block
+// without a name is a field whose name is empty.
+pub data Field { name: Text, value: Text, has_unindented_line: Bool = false }
 
 pub type Block = List<Field>
 
@@ -18,12 +19,15 @@ pub fn is_name(text: Str) -> Bool {
 pub fn field_on(line: Str) -> Field? {
   (before, some(value)) = line.cut(':') else return none
   name = before.trim_end()
-  if not is_name(name) { return none }
+  is_link = value.starts_with("//")  // Servers' explanations often have a line that's a URL.
+  if not is_name(name) or is_link { return none }
   Field { name: name.lower_ascii(), value: value.trim() }
 }
 
 // Adds a further line of the value. The fold and its indentation become one space.
 fn Field.continue_with(edit self, line: Str) {
+  if not line.starts_with(" ") and not line.starts_with("\t") { @has_unindented_line = true }
+
   piece = line.trim()
   if not @value.is_empty() and not piece.is_empty() { @value.push(' ') }
   @value.add(piece)
@@ -41,6 +45,8 @@ fn unfold(lines: [Str]) -> Block {
       block.push(field)
     } else if edit block.last() is some(field) {
       field.continue_with(line)
+    } else if not line.is_blank() {
+      block.push(Field { name: "", value: line.trim() })
     }
   }
 

@@ -9,6 +9,7 @@ pub type Warning =
   | unclear_action
   | unclear_status
   | repeated_field
+  | unindented_line
   | may_be_incomplete
 
 pub data Recipient {
@@ -59,6 +60,7 @@ pub fn from_fields(block: [Field]) -> Recipient? {
   if outcome == :unknown { warnings.push(:unclear_action) }
   if status is none { warnings.push(:unclear_status) }
   if has_repeated_field(block) { warnings.push(:repeated_field) }
+  if block.any(field => field.has_unindented_line) { warnings.push(:unindented_line) }
 
   Recipient {
     address: address.text,

@@ -18,6 +18,7 @@ pub Summary is Json { writes_null = true }
 pub table Problem | message: Str {
   no_recipients   | "the report names no recipient"
   no_address      | "the report has a recipient's fields with no address, which were skipped"
+  stray_text      | "the report has text that's in no field, which was skipped"
   runs_on         | "the report runs on into another part, and was read only that far"
   cut_short       | "the message ends inside its report, so recipients may be missing"
 }
@@ -86,6 +87,8 @@ fn summarize(block: [Field]) -> Summary {
 }
 
 fn Report.add_block(edit self, block: [Field]) {
+  if block.any(field => field.name.is_empty()) { @problems.push_unique(:stray_text) }
+
   known = block.filter(field => recipients.is_recipient_field(field))
   if known.is_empty() { return }
 

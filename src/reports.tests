@@ -62,3 +62,17 @@ test "half a line isn't read" {
   expect report.outcomes() == ["bob@x.org failed"]
   expect report.problems == [:no_address, :cut_short]
 }
+
+test "an explanation whose lines aren't indented comes out whole, with a warning" {
+  lines = "550-5.1.1 No such user. See\nhttps://x.org/help\n550 5.1.1 <bob@x.org>: rejected"
+  report = parse("{bob}Diagnostic-Code: smtp; {lines}\n\n{ann}")
+  expect report.outcomes() == ["bob@x.org failed", "ann@x.org delayed"]
+  expect report.recipients[0].explanation == lines.replace("\n", " ")
+  expect report.recipients[0].warnings == [:unindented_line]
+}
+
+test "text after an empty line belongs to nobody" {
+  report = parse("{bob}Diagnostic-Code: smtp; 550 no\n\n such user\n{ann}")
+  expect report.recipients.map(recipient => recipient.explanation else "none") == ["550 no", "none"]
+  expect report.problems == [:stray_text]
+}
