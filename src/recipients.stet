@@ -10,6 +10,7 @@ pub type Warning =
   | unclear_status
   | repeated_field
   | unindented_line
+  | run_together
   | may_be_incomplete
 
 pub data Recipient {
@@ -79,7 +80,7 @@ pub fn from_fields(block: [Field]) -> Recipient? {
   }
 }
 
-fn has_repeated_field(block: [Field]) -> Bool {
+pub fn has_repeated_field(block: [Field]) -> Bool {
   field_names.any(name => block.count(field => field.name == name) > 1)
 }
 

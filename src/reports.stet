@@ -1,7 +1,7 @@
 // Reads the text of a message/delivery-status part (RFC 3464, section 2).
 import json { Json }
-import ./fields { Field, server_name, value_of }
-import ./recipients { Recipient }
+import ./fields { Block, Field, server_name, value_of }
+import ./recipients { Recipient, Warning }
 
 // The fields that are about the whole message (section 2.2).
 pub data Summary {
@@ -92,10 +92,48 @@ fn Report.add_block(edit self, block: [Field]) {
   known = block.filter(field => recipients.is_recipient_field(field))
   if known.is_empty() { return }
 
-  recipient = recipients.from_fields(known) else {
+  if not names_several(known) { return @add_recipient(known, none) }
+
+  groups = separate(known) else addresses_alone(known)
+  for group in groups { @add_recipient(group, :run_together) }
+}
+
+fn Report.add_recipient(edit self, group: [Field], warning: Warning?) {
+  var recipient = recipients.from_fields(group) else {
     @problems.push_unique(:no_address)
     return
   }
 
+  if warning is some(flaw) { recipient.warnings.push(flaw) }
   @recipients.push(recipient)
+}
+
+fn is_address(field: Field) -> Bool { field.name is "final-recipient" | "original-recipient" }
+
+fn names_several(block: [Field]) -> Bool {
+  recipients.has_repeated_field(block.filter(field => is_address(field)))
+}
+
+// Separates recipients who have no blank line between them. Returns none unless each has their
+// address first, an action and no field twice, since a field could otherwise be a neighbor's.
+fn separate(block: [Field]) -> List<Block>? {
+  var groups = List<Block>()
+  for at, field in block {
+    if is_address(field) and (at == 0 or not is_address(block[at - 1])) { groups.push([]) }
+    edit group = groups.last() else return none
+    group.push(field)
+  }
+
+  is_clear = groups.all(group => {
+    group.any(field => field.name == "action") and not recipients.has_repeated_field(group)
+  })
+
+  if is_clear { groups } else { none }
+}
+
+// Keeps just who the recipients are, so that each one's outcome is unknown.
+fn addresses_alone(block: [Field]) -> List<Block> {
+  has_final = block.any(field => field.name == "final-recipient")
+  name = if has_final { "final-recipient" } else { "original-recipient" }
+  block.filter(field => field.name == name).map(field => List.filled(1, field))
 }

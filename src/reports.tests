@@ -76,3 +76,62 @@ test "text after an empty line belongs to nobody" {
   expect report.recipients.map(recipient => recipient.explanation else "none") == ["550 no", "none"]
   expect report.problems == [:stray_text]
 }
+
+test "recipients with no blank line between them are separated" {
+  report = parse("{summary}{ann}{each("", " \n")}Original-Recipient: rfc822; b@x.org\n{bob}")
+  expect report.outcomes() == ["ann@x.org delayed", "bob@x.org failed"]
+  expect report.recipients.map(recipient => recipient.original_address else "") == ["", "b@x.org"]
+  expect report.recipients.all(recipient => recipient.warnings == [:run_together])
+}
+
+test "if it isn't clear whose a field is, nobody gets it" {
+  to_ann = "Final-Recipient: rfc822; ann@x.org\n"
+  to_bob = "Final-Recipient: rfc822; bob@x.org\n"
+  report = parse(
+    each(
+      "Action: delayed\n{to_ann}Action: failed\n{to_bob}",
+      "{to_ann}Action: failed\n{to_bob}",
+      "{to_ann}{bob}",
+    )
+  )
+  expect report.outcomes() == ["ann@x.org unknown", "bob@x.org unknown"]
+  expect report.recipients.all(recipient => recipient.status is none)
+}
+
+// How a server writes one recipient.
+data Entry { is_delayed: Bool, rotation: u8, is_folded: Bool, has_blank_line: Bool }
+
+// Each value has the recipient's number in it, so that a field that strays is noticed.
+fn Entry.text(self, number: Int) -> Text {
+  gap = if @is_folded { "\n\t" } else { " " }
+  lines: List<Text> = [
+    "Final-Recipient: rfc822;{gap}{number}@x.org\n",
+    "Action:{gap}{if @is_delayed { "delayed" } else { "failed" }}\n",
+    "Status:{gap}5.1.{number % 1000}\n",
+    "Diagnostic-Code: smtp; no{gap}Action: failed{gap}{number}\n",
+  ]
+  first = Int(@rotation) % lines.size
+  lines[first..].join("") + lines[..first].join("") + if @has_blank_line { "\n" } else { "" }
+}
+
+test "each recipient gets their own fields, or none if the report is unclear" (
+  entries: List<Entry>,
+) {
+  var text = "{summary}\n"
+  for number, entry in entries { text.add(entry.text(number)) }
+
+  is_clear =
+    entries.all(entry => entry.has_blank_line) or entries.all(entry => entry.rotation % 4 == 0)
+  found = parse(text).recipients
+  expect found.size == entries.size
+  for number, recipient in found {
+    expect recipient.address == "{number}@x.org"
+    if not is_clear and recipient.outcome == :unknown {
+      expect recipient.status is none and recipient.explanation is none
+    } else {
+      expect recipient.outcome == if entries[number].is_delayed { :delayed } else { :failed }
+      expect recipient.status == "5.1.{number % 1000}"
+      expect recipient.explanation == "no Action: failed {number}"
+    }
+  }
+}
