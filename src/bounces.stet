@@ -1,5 +1,5 @@
 // Reads one saved bounce, from its bytes to its report.
-import extra/mime
+import extra/mime { Part }
 import ./layout
 import ./reports { Report }
 
@@ -16,6 +16,22 @@ pub fn read(mail: [u8]) -> Report {
   part = layout.own_report(message) else fail Unreadable.no_report
   if layout.is_tangled(message, part) { fail Unreadable.tangled }
 
+  reports.parse(report_text(part), is_cut_short: part.end == mail.size)
+}
+
+// If no blank line follows the part's header, the report's first block has been read as more of it.
+fn report_text(part: Part) -> Text {
   body = part.decoded_body_strict() catch _ { fail Unreadable.bad_encoding }
-  reports.parse(body.utf8_lossy(), is_cut_short: part.end == mail.size)
+  has_first_block =
+    part.headers.get("reporting-mta") is not none or part.headers.get("final-recipient") is not none
+  if not has_first_block { return body.utf8_lossy() }
+
+  var first_block = ""
+  for field in part.headers.fields() {
+    if not field.name.equals_no_case_ascii("content-type") {
+      first_block.add(field.raw.utf8_lossy())
+    }
+  }
+
+  "{first_block}\n{body.utf8_lossy()}"
 }

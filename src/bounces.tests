@@ -109,3 +109,12 @@ test "only the outermost report is read, however bounces are nested" (
   expected: List<Text> = if outer.has_report { ["outer"] } else { [] }
   expect addresses_in(outer.around(original, "outer")) == expected
 }
+
+test "a report is read when no blank line follows its part's header" {
+  part =
+    report("outer").replace("status\n\n", "status\n").replace("net\n\n", each("net\n\n", "net\n"))
+  found = read(bounce("b", [note, part]))
+  expect found.summary.reporting_mta == "mx.example.net"
+  expect found.recipients.map(recipient => recipient.address) == ["outer"]
+  expect found.problems.is_empty()
+}
