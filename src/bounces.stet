@@ -16,7 +16,20 @@ pub fn read(mail: [u8]) -> Report {
   part = layout.own_report(message) else fail Unreadable.no_report
   if layout.is_tangled(message, part) { fail Unreadable.tangled }
 
-  reports.parse(report_text(part), is_cut_short: part.end == mail.size)
+  var report = reports.parse(report_text(part), is_cut_short: part.end == mail.size)
+  if may_hold_more_mail(mail, message) { report.problems.push(:more_mail) }
+  report
+}
+
+// A mailbox file isn't split, because a returned message can begin with a "From " line too, and
+// would then be read as a bounce in its own right.
+fn may_hold_more_mail(mail: [u8], message: Part) -> Bool {
+  if mail.starts_with("From ") and (mail.contains("\n\nFrom ") or mail.contains("\n\r\nFrom ")) {
+    return true
+  }
+
+  last = message.parts.last() else return false
+  mail[last.end..].lower_ascii().contains("\ncontent-type:")
 }
 
 // If no blank line follows the part's header, the report's first block has been read as more of it.

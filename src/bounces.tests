@@ -118,3 +118,17 @@ test "a report is read when no blank line follows its part's header" {
   expect found.recipients.map(recipient => recipient.address) == ["outer"]
   expect found.problems.is_empty()
 }
+
+const mailbox_line = "From MAILER-DAEMON Wed Jan  6 09:00:00 2027\n"
+
+test "a message may begin with a mailbox's From line" {
+  expect read(mailbox_line + nested) == read(nested)
+}
+
+test "only a file's first message is read, and that's a problem" {
+  second = bounce("c", [note, report("second")])
+  unclosed = nested.trim_suffix("--b--\n")
+  found = read(each(nested + second, "{mailbox_line}{unclosed}\n{mailbox_line}{second}"))
+  expect found.recipients.map(recipient => recipient.address) == ["outer"]
+  expect found.problems == [:more_mail]
+}

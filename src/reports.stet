@@ -21,6 +21,7 @@ pub table Problem | message: Str {
   stray_text      | "the report has text that's in no field, which was skipped"
   runs_on         | "the report runs on into another part, and was read only that far"
   cut_short       | "the message ends inside its report, so recipients may be missing"
+  more_mail       | "the file may hold more than one message, and only the first was read"
 }
 
 pub data Report { summary: Summary, recipients: List<Recipient>, problems: List<Problem> }
