@@ -5,6 +5,7 @@ import ./reports { Report }
 
 pub table Unreadable | message: Str {
   no_report          | "the message has no delivery report of its own"
+  no_parts           | "the message's MIME boundary is missing, so its parts can't be found"
   tangled            | "the report can't be told from one in the returned message, so it wasn't read"
   bad_encoding       | "the report's transfer encoding is unknown or damaged"
 }
@@ -13,6 +14,10 @@ pub fn read(mail: [u8]) -> Report {
   // The parser's complaints are about the whole mail, and most are about the returned message,
   // which may be as malformed as it likes.
   (message, _) = mime.parse(mail, mime.Limits {})
+  if message.headers.content_type().starts_with("multipart/") and message.parts.is_empty() {
+    fail Unreadable.no_parts
+  }
+
   part = layout.own_report(message) else fail Unreadable.no_report
   if layout.is_tangled(message, part) { fail Unreadable.tangled }
 

@@ -24,6 +24,11 @@ test "other mail has no report" {
   expect read(each("", "Subject: hello\n\nAction: failed\n", bounce("b", [note]))) fails :no_report
 }
 
+test "a boundary isn't guessed" {
+  mail = bounce("b", [note, report("outer")]).replace(`boundary="b"`, each("", "boundary=c"))
+  expect read(mail) fails :no_parts
+}
+
 const nested = bounce("b", [note, report("outer"), returned(bounce("in", [note, report("inner")]))])
 
 test "a damaged boundary doesn't let the returned message into the report" {
