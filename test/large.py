@@ -1,0 +1,53 @@
+#!/usr/bin/env python3
+"""Runs very large and very deep bounces through the built program, $PROGRAM."""
+import json
+import os
+import subprocess
+import time
+
+
+def bounce(boundary, report, returned, note="Sorry.\n"):
+    parts = [f"\n{note}"]
+    if report is not None:
+        parts.append(f"Content-Type: message/delivery-status\n\n{report}")
+    parts.append(f"Content-Type: message/rfc822\n\n{returned}")
+    body = "".join(f"--{boundary}\n{part}\n" for part in parts)
+    return f"Content-Type: multipart/report; boundary={boundary}\n\n{body}--{boundary}--\n"
+
+
+def recipient(name):
+    return f"Final-Recipient: rfc822; {name}\nAction: delayed\nStatus: 4.4.1\n"
+
+
+def records(title, mail, exit_code=0):
+    started = time.monotonic()
+    run = subprocess.run([os.environ["PROGRAM"]], input=mail.encode(), capture_output=True)
+    print(f"{title}: {len(mail) >> 20} MiB in {time.monotonic() - started:.1f} s")
+    assert run.returncode == exit_code, (title, run.returncode, run.stderr)
+    return [json.loads(line) for line in run.stdout.splitlines()]
+
+
+def addresses(title, mail, exit_code=0):
+    return [record["address"] for record in records(title, mail, exit_code)]
+
+
+names = [f"{number}@example.com" for number in range(100_000)]
+for title, gap in [("many recipients", "\n"), ("many recipients, run together", "")]:
+    assert addresses(title, bounce("b", gap.join(map(recipient, names)), "")) == names
+
+words = ['é"\\\x1b'] * 1_000_000
+report = recipient("ann") + "Diagnostic-Code: smtp; " + "\n\t".join(words) + "\n"
+[record] = records("a long fold", bounce("b", report, ""))
+assert record["explanation"] == " ".join(words)
+
+attachment = "\n" + ("A" * 76 + "\n") * 700_000
+assert addresses("a large returned message", bounce("b", recipient("ann"), attachment)) == ["ann"]
+
+note = "boundary=bb\n" * 1_000_000
+assert addresses("a large note", bounce("b", recipient("ann"), "", note)) == ["ann"]
+
+nested = ""
+for depth in range(2_000):
+    nested = bounce(f"level{depth}", recipient("inner"), nested)
+assert addresses("deep nesting", bounce("b", recipient("ann"), nested)) == ["ann"]
+assert addresses("deep nesting with no report", bounce("b", None, nested), exit_code=1) == []
