@@ -14,3 +14,21 @@
 3. A field that's folded across several lines comes out whole.
 4. Each recipient gets one record, which has their own fields and nobody else's.
 5. If a bounce can't be read, or only part of it can, I'm told, and the other bounces are still read.
+
+## Other rules
+- `Action: failed` is `unknown` if the recipient also has a Will-Retry-Until or a 2.x.x status.
+- Each fold, with its indentation, becomes one space. A line of only spaces is part of a fold.
+- Comments are dropped from actions, status codes, server names and Internet addresses, and so are
+  angle brackets around an address. Explanations and dates keep theirs. An address keeps its case.
+- Recipients with no blank line between them are separated only if each has their address first, an
+  action and no field twice. Otherwise each gets a record with just their address, as `unknown`.
+- A recipient who's listed twice gets two records.
+- A part counts as the returned message if its type says so, or if it has a From or Received field.
+- A nested bounce is read only if it's the first part of a multipart/mixed or multipart/signed.
+- A report is refused if the message has two From fields, or if text ahead of the report declares
+  the bounce's own boundary again. Either is a sign of a message that was pasted in.
+- A report ends early at a line that begins with `--`, or at a Content-Type, From or Received field.
+- If a file ends inside its report, an unfinished last line is dropped.
+- If a file with a report seems to hold a second message, the first one's records are written, and
+  the exit code is 1.
+- With several files, the exit code is the highest that any of them earns.
