@@ -27,30 +27,74 @@ fn is_returned(part: Part) -> Bool {
     or part.headers.get("received") is not none
 }
 
+// The claims' terms spell out the types and fields again, and mustn't call the functions above, or
+// a slip there would change the claims too.
+
+spec fn is_labeled_report(part: Part) -> Bool {
+  part.headers.content_type() is "message/delivery-status" | "message/global-delivery-status"
+}
+
+spec fn may_be_returned(part: Part) -> Bool {
+  part.headers.content_type() is "message/rfc822" | "message/global"
+    or part.headers.content_type() is "text/rfc822-headers" | "message/global-headers"
+    or part.headers.get("from") is not none
+    or part.headers.get("received") is not none
+}
+
+spec fn is_gateway_wrapper(part: Part) -> Bool {
+  part.headers.content_type() is "multipart/mixed" | "multipart/signed"
+}
+
+spec fn may_hold_report(part: Part) -> Bool {
+  part.headers.content_type() == "multipart/report" or is_gateway_wrapper(part)
+}
+
 // Whether `found` is below `parent`, and neither it nor any part on the way down to it is a
-// returned message or comes after one.
+// returned message or has one as an earlier sibling.
 spec fn is_outside_returned(parent: Part, found: Part) -> Bool {
-  kind(parent) != :returned_message and any at in 0..parent.parts.size {
-    (every earlier in 0..=at { not is_returned(parent.parts[earlier]) })
+  may_hold_report(parent) and any at in 0..parent.parts.size {
+    (every earlier in 0..=at { not may_be_returned(parent.parts[earlier]) })
       and (identical(parent.parts[at], found) or is_outside_returned(parent.parts[at], found))
   }
 }
 
+// Whether `found` is the first or second part of the message, or of a bounce that's wrapped as the
+// first part. A returned message with no label at all could be anywhere else.
+spec fn is_in_place(message: Part, found: Part) -> Bool {
+  (any at in 0..min(2, message.parts.size) { identical(message.parts[at], found) })
+    or (is_gateway_wrapper(message)
+      and message.parts.size > 0
+      and is_in_place(message.parts[0], found))
+}
+
+// Whether the message has a report in place, and nothing that may be a returned message is in the
+// way.
+spec fn has_clear_report(message: Part) -> Bool {
+  parts = message.parts
+  may_hold_report(message)
+    and parts.size > 0
+    and not may_be_returned(parts[0])
+    and (is_labeled_report(parts[0])
+      or (parts.size > 1 and is_labeled_report(parts[1]) and not may_be_returned(parts[1]))
+      or (is_gateway_wrapper(message) and has_clear_report(parts[0])))
+}
+
 // Whether these are a note and then a report, as RFC 6522 lays them out.
 spec fn is_standard(message: Part) -> Bool {
-  kind(message) == :bounce
+  message.headers.content_type() == "multipart/report"
     and message.parts.size >= 2
-    and kind(message.parts[0]) == :other
-    and kind(message.parts[1]) == :report
-    and not is_returned(message.parts[0])
-    and not is_returned(message.parts[1])
+    and not is_labeled_report(message.parts[0])
+    and is_labeled_report(message.parts[1])
+    and not may_be_returned(message.parts[0])
+    and not may_be_returned(message.parts[1])
 }
 
 pub fn own_report(message: Part) -> read Part? {
   claim if result is some(found) {
-    kind(found) == :report and is_outside_returned(message, found)
+    is_labeled_report(found) and is_outside_returned(message, found) and is_in_place(message, found)
   }
 
+  claim (result is not none) == has_clear_report(message)
   claim if is_standard(message) { result is some(found) and identical(found, message.parts[1]) }
 
   if kind(message) is not :bounce | :wrapper { return none }

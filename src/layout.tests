@@ -47,3 +47,24 @@ test "a report isn't taken from where the returned message may be" {
   expect found_in(bounce("b", [note, note, report("inner")])) is none
   expect found_in(bounce("b", [returned(note), report("inner")])) is none
 }
+
+test "a report that follows a returned message isn't read, under any label" {
+  label = each("message/rfc822", "message/global", "text/rfc822-headers", "Message/Global-Headers")
+  expect found_in(bounce("b", [returned(note, label), report("inner")])) is none
+}
+
+test "a part with a mail's own field is a returned message" {
+  field = each("From: eve@x.org\n", "Received: by x.org\n", "RECEIVED: by x.org\n")
+  nested = multipart("report", "in", [note, report("inner")])
+  expect found_in(multipart("mixed", "b", [field + nested])) is none
+  expect found_in(bounce("b", [field + note, report("inner")])) is none
+  expect found_in(bounce("b", [note, field + report("inner")])) is none
+  expect found_in(bounce("b", [field + report("inner")])) is none
+}
+
+test "no other multipart holds a bounce" {
+  subtype = each("digest", "alternative", "related", "parallel", "encrypted")
+  nested = multipart("report", "in", [note, report("inner")])
+  expect found_in(multipart(subtype, "b", [nested])) is none
+  expect found_in(multipart(subtype, "b", [note, report("inner")])) is none
+}
