@@ -1,3 +1,5 @@
+import ./entries { Entry, Shape, records_of, text_of }
+
 const summary = "Reporting-MTA: dns; mx.example.net\n"
 const ann = "Final-Recipient: rfc822; ann@x.org\nAction: delayed\nStatus: 4.4.1\n"
 const bob = "Final-Recipient: rfc822; bob@x.org\nAction: failed\nStatus: 5.1.1\n"
@@ -98,40 +100,64 @@ test "if it isn't clear whose a field is, nobody gets it" {
   expect report.recipients.all(recipient => recipient.status is none)
 }
 
-// How a server writes one recipient.
-data Entry { is_delayed: Bool, rotation: u8, is_folded: Bool, has_blank_line: Bool }
-
-// Each value has the recipient's number in it, so that a field that strays is noticed.
-fn Entry.text(self, number: Int) -> Text {
-  gap = if @is_folded { "\n\t" } else { " " }
-  lines: List<Text> = [
-    "Final-Recipient: rfc822;{gap}{number}@x.org\n",
-    "Action:{gap}{if @is_delayed { "delayed" } else { "failed" }}\n",
-    "Status:{gap}5.1.{number % 1000}\n",
-    "Diagnostic-Code: smtp; no{gap}Action: failed{gap}{number}\n",
-  ]
-  first = Int(@rotation) % lines.size
-  lines[first..].join("") + lines[..first].join("") + if @has_blank_line { "\n" } else { "" }
+test "each recipient gets their own fields, whichever they have and in any order" (
+  listed: List<Entry>,
+) {
+  report = parse("{summary}\n{text_of(listed, between: "\n")}")
+  expect report.recipients == records_of(listed)
+  expect report.problems.is_empty() == not listed.is_empty()
 }
 
-test "each recipient gets their own fields, or none if the report is unclear" (
-  entries: List<Entry>,
-) {
-  var text = "{summary}\n"
-  for number, entry in entries { text.add(entry.text(number)) }
+fn run_together(recipient: Recipient) -> Recipient {
+  Recipient { ..recipient, warnings: recipient.warnings + [:run_together] }
+}
 
-  is_clear =
-    entries.all(entry => entry.has_blank_line) or entries.all(entry => entry.rotation % 4 == 0)
+test "recipients who run together are separated if their addresses come first" (
+  first: Entry,
+  others: List<Entry>,
+) {
+  // The first is listed twice, so that there are always several.
+  listed = ([first, first] + others).map(entry => entry.with_addresses_first())
+  report = parse(text_of(listed, between: ""))
+  expect report.recipients == records_of(listed).map(record => run_together(record))
+  expect report.problems.is_empty()
+}
+
+// They all have the same fields here. Otherwise a field between two recipients could be either's,
+// and no program could tell.
+test "each recipient gets their own fields, or none if the report is unclear" (
+  shape: Shape,
+  drawn: List<(Entry, Bool)>,
+) {
+  is_address_first = each(false, true)
+  var text = "{summary}\n", listed = List<Entry>()
+  for number, (any_entry, has_blank_line) in drawn {
+    shaped = Entry { ..any_entry, shape }
+    entry = if is_address_first { shaped.with_addresses_first() } else { shaped }
+    text.add(entry.text(number) + if has_blank_line { "\n" } else { "" })
+    listed.push(entry)
+  }
+
   found = parse(text).recipients
-  expect found.size == entries.size
+  expect found.size == listed.size
   for number, recipient in found {
-    expect recipient.address == "{number}@x.org"
-    if not is_clear and recipient.outcome == :unknown {
-      expect recipient.status is none and recipient.explanation is none
-    } else {
-      expect recipient.outcome == if entries[number].is_delayed { :delayed } else { :failed }
-      expect recipient.status == "5.1.{number % 1000}"
-      expect recipient.explanation == "no Action: failed {number}"
+    whole = listed[number].record(number)
+    is_alone =
+      (number == 0 or drawn[number - 1].1) and (number == drawn.size - 1 or drawn[number].1)
+    if is_alone {
+      expect recipient == whole
+    } else if is_address_first or recipient != listed[number].address_only_record(number) {
+      expect recipient == run_together(whole)
     }
   }
+}
+
+test "two recipients who have only an Original-Recipient aren't merged" {
+  report = parse("{ann}{bob}".replace("Final", "Original"))
+  expect report.outcomes() == ["ann@x.org delayed", "bob@x.org failed"]
+}
+
+test "a later sign of delay keeps a lone recipient from being failed" {
+  sign = each("Action: delayed\n", "Will-Retry-Until: Friday\n", "Will-Retry-Until:\n")
+  expect parse(each(bob + sign, sign + bob)).outcomes() == ["bob@x.org unknown"]
 }
