@@ -22,6 +22,10 @@
   angle brackets around an address. Explanations and dates keep theirs. An address keeps its case.
 - Recipients with no blank line between them are separated only if each has their address first, an
   action and no field twice. Otherwise each gets a record with just their address, as `unknown`.
+  If there are Final-Recipients among them, any Original-Recipient is skipped, and the exit code is 1.
+- One Original-Recipient and one Final-Recipient in a block are one person, unless Action is repeated
+  and one comes before the second address. Then the Final-Recipient gets a record with just their
+  address, as `unknown`, and the exit code is 1.
 - A recipient who's listed twice gets two records.
 - A part counts as the returned message if its type says so, or if it has a From or Received field.
 - A nested bounce is read only if it's the first part of a multipart/mixed or multipart/signed.

@@ -15,13 +15,14 @@ pub data Summary {
 pub Summary is Json { writes_null = true }
 
 // The reasons why a report's records may not be all that it was meant to say.
-pub table Problem | message: Str {
-  no_recipients   | "the report names no recipient"
-  no_address      | "the report has a recipient's fields with no address, which were skipped"
-  stray_text      | "the report has text that's in no field, which was skipped"
-  runs_on         | "the report runs on into another part, and was read only that far"
-  cut_short       | "the message ends inside its report, so recipients may be missing"
-  more_mail       | "the file may hold more than one message, and only the first was read"
+pub table Problem  | message: Str {
+  no_recipients    | "the report names no recipient"
+  no_address       | "the report has a recipient's fields with no address, which were skipped"
+  unclear_original | "an Original-Recipient was skipped, and may be someone who has no record"
+  stray_text       | "the report has text that's in no field, which was skipped"
+  runs_on          | "the report runs on into another part, and was read only that far"
+  cut_short        | "the message ends inside its report, so recipients may be missing"
+  more_mail        | "the file may hold more than one message, and only the first was read"
 }
 
 pub data Report { summary: Summary, recipients: List<Recipient>, problems: List<Problem> }
@@ -93,10 +94,26 @@ fn Report.add_block(edit self, block: [Field]) {
   known = block.filter(field => recipients.is_recipient_field(field))
   if known.is_empty() { return }
 
-  if not names_several(known) { return @add_recipient(known, none) }
+  is_several = names_several(known)
+  if not is_several and not may_name_two(known) { return @add_recipient(known, none) }
 
-  groups = separate(known) else addresses_alone(known)
-  for group in groups { @add_recipient(group, :run_together) }
+  if is_several and separate(known) is some(groups) {
+    for group in groups { @add_recipient(group, :run_together) }
+  } else {
+    @add_addresses_alone(known)
+  }
+}
+
+// Keeps just who the recipients are, so that each one's outcome is unknown.
+fn Report.add_addresses_alone(edit self, block: [Field]) {
+  has_final = block.any(field => field.name == "final-recipient")
+  for field in block {
+    if has_final and field.name == "original-recipient" {
+      @problems.push_unique(:unclear_original)
+    } else if is_address(field) {
+      @add_recipient([field], :run_together)
+    }
+  }
 }
 
 fn Report.add_recipient(edit self, group: [Field], warning: Warning?) {
@@ -115,6 +132,15 @@ fn names_several(block: [Field]) -> Bool {
   recipients.has_repeated_field(block.filter(field => is_address(field)))
 }
 
+// Whether an Original-Recipient and a Final-Recipient may be two people, with an action each. They
+// aren't separated, since they may also be one person whose "failed" is followed by "delayed".
+fn may_name_two(block: [Field]) -> Bool {
+  last = block.find_last_where(field => is_address(field)) else return false
+  block[..last].any(field => is_address(field))
+    and block[..last].any(field => field.name == "action")
+    and block.count(field => field.name == "action") > 1
+}
+
 // Separates recipients who have no blank line between them. Returns none unless each has their
 // address first, an action and no field twice, since a field could otherwise be a neighbor's.
 fn separate(block: [Field]) -> List<Block>? {
@@ -130,11 +156,4 @@ fn separate(block: [Field]) -> List<Block>? {
   })
 
   if is_clear { groups } else { none }
-}
-
-// Keeps just who the recipients are, so that each one's outcome is unknown.
-fn addresses_alone(block: [Field]) -> List<Block> {
-  has_final = block.any(field => field.name == "final-recipient")
-  name = if has_final { "final-recipient" } else { "original-recipient" }
-  block.filter(field => field.name == name).map(field => List.filled(1, field))
 }

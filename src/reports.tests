@@ -1,4 +1,5 @@
 import ./entries { Entry, Shape, records_of, text_of }
+import ./jumbles { Line, accounts_for, jumbled }
 
 const summary = "Reporting-MTA: dns; mx.example.net\n"
 const ann = "Final-Recipient: rfc822; ann@x.org\nAction: delayed\nStatus: 4.4.1\n"
@@ -160,4 +161,32 @@ test "two recipients who have only an Original-Recipient aren't merged" {
 test "a later sign of delay keeps a lone recipient from being failed" {
   sign = each("Action: delayed\n", "Will-Retry-Until: Friday\n", "Will-Retry-Until:\n")
   expect parse(each(bob + sign, sign + bob)).outcomes() == ["bob@x.org unknown"]
+}
+
+test "two addresses that each have an action aren't taken for one recipient's" {
+  original = "Original-Recipient: rfc822; ann@x.org\nAction: {each("failed", "delayed")}\n"
+  report = parse(each("{original}Status: 5.2.2\n{bob}", bob + original))
+  expect report.outcomes() == ["bob@x.org unknown"]
+  expect report.recipients[0].original_address is none and report.recipients[0].status is none
+  expect report.problems == [:unclear_original]
+}
+
+test "a lone recipient with both addresses may repeat their action" {
+  report = parse("Original-Recipient: rfc822; b@x.org\n{bob}Action: failed\n")
+  expect report.outcomes() == ["bob@x.org failed"]
+  expect report.recipients[0].warnings == [:repeated_field]
+  expect report.problems.is_empty()
+}
+
+test "an Original-Recipient who may be someone else isn't skipped in silence" {
+  report = parse("Action: failed\nOriginal-Recipient: rfc822; eve@x.org\n{ann}{bob}")
+  expect report.outcomes() == ["ann@x.org unknown", "bob@x.org unknown"]
+  expect report.problems == [:unclear_original]
+}
+
+test "however a report's lines are jumbled, an address is in one record or there's a problem" (
+  lines: List<Line>,
+) {
+  report = parse(jumbled(lines))
+  expect accounts_for(report, lines)
 }
