@@ -1,5 +1,6 @@
 // Reads one saved bounce, from its bytes to its report.
 import extra/mime { Part }
+import ./fields
 import ./layout
 import ./reports { Report }
 
@@ -21,7 +22,7 @@ pub fn read(mail: [u8]) -> Report {
   part = layout.own_report(message) else fail Unreadable.no_report
   if layout.is_tangled(message, part) { fail Unreadable.tangled }
 
-  var report = reports.parse(report_text(part), is_cut_short: part.end == mail.size)
+  var report = reports.parse(report_text(mail, part), is_cut_short: part.end == mail.size)
   if may_hold_more_mail(mail, message) { report.problems.push(:more_mail) }
   report
 }
@@ -37,19 +38,30 @@ fn may_hold_more_mail(mail: [u8], message: Part) -> Bool {
   mail[last.end..].lower_ascii().contains("\ncontent-type:")
 }
 
-// If no blank line follows the part's header, the report's first block has been read as more of it.
-fn report_text(part: Part) -> Text {
+// If no blank line follows the part's header, the report begins in what was read as more of it.
+// That is taken as it was sent, because `part.headers` is limited in size, and may end in
+// mid-block.
+fn report_text(mail: [u8], part: Part) -> Text {
   body = part.decoded_body_strict() catch _ { fail Unreadable.bad_encoding }
-  has_first_block =
-    part.headers.get("reporting-mta") is not none or part.headers.get("final-recipient") is not none
-  if not has_first_block { return body.utf8_lossy() }
-
-  var first_block = ""
-  for field in part.headers.fields() {
-    if not field.name.equals_no_case_ascii("content-type") {
-      first_block.add(field.raw.utf8_lossy())
-    }
+  header = mail[part.start..part.body_start]
+  if not header.utf8_lossy().lines().any(line => reports.begins_report_field(line)) {
+    return body.utf8_lossy()
   }
 
-  "{first_block}\n{body.utf8_lossy()}"
+  // Base64 never looks like a field, so only quoted-printable can have been read as a header.
+  is_encoded = part.headers.transfer_encoding() == :quoted_printable
+  start = if is_encoded { Part { ..part, body: header }.decoded_body_lossy() } else { copy header }
+  without_own_type(concat([start, body]).utf8_lossy())
+}
+
+// Renames the first Content-Type to an extension field, which a report may have. Any later one
+// still shows that another part has begun.
+fn without_own_type(text: Str) -> Text {
+  var at = 0
+  for line in text.split('\n') {
+    if fields.field_on(line)?.name == "content-type" { return "{text[..at]}X-{text[at..]}" }
+    at += line.size + 1
+  }
+
+  text
 }

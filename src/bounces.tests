@@ -1,4 +1,5 @@
 import codec
+import ./jumbles { Line, accounts_for, jumbled }
 import ./samples { bounce, multipart, note, report, returned }
 
 fn with_encoded_report(encoding: Str, body: Str) -> Text {
@@ -136,4 +137,68 @@ test "only a file's first message is read, and that's a problem" {
   found = read(each(nested + second, "{mailbox_line}{unclosed}\n{mailbox_line}{second}"))
   expect found.recipients.map(recipient => recipient.address) == ["outer"]
   expect found.problems == [:more_mail]
+}
+
+const report_type = "Content-Type: message/delivery-status\n"
+
+// A bounce with this text straight after its report's Content-Type.
+fn with_report_text(text: Str, is_cut_short: Bool = false) -> Text {
+  whole = bounce("b", [note, report_type + text])
+  if is_cut_short { whole.trim_suffix("\n--b--\n") } else { whole }
+}
+
+test "an address is in one record or there's a problem, even if it's in the part's header" (
+  lines: List<Line>,
+) {
+  mail = with_report_text(jumbled(lines)).replace("\n", each("\n", "\r\n"))
+  expect accounts_for(read(mail), lines)
+}
+
+test "the blank line after the part's header makes no difference" (
+  rest: List<Line>,
+  is_cut_short: Bool,
+) {
+  first: Line = each(:final, :original, :failed, :retry, :explanation, :summary)
+  text = jumbled([first] + rest) + each("", "Status: 5.1.1")
+  expect read(with_report_text(text, is_cut_short))
+    == read(with_report_text("\n{text}", is_cut_short))
+}
+
+test "a recipient in the part's header isn't lost, whichever address they have" {
+  name = each("Final-Recipient", "Original-Recipient")
+  text = "{name}: rfc822; ann\nAction: failed\n\nFinal-Recipient: rfc822; bob\n"
+  expect addresses_in(with_report_text(text)) == ["ann", "bob"]
+}
+
+test "an unindented line in the part's header doesn't cut a recipient in two" {
+  text = "Final-Recipient: rfc822; ann\nAction: failed\nDiagnostic-Code: smtp; try\n451 later\n"
+    + "Will-Retry-Until: Friday\nat noon\n"
+  [ann] = read(with_report_text(text)).recipients else panic("there's one recipient")
+  expect ann.outcome == :unknown and ann.explanation == "try 451 later"
+}
+
+test "half a line in the part's header isn't read" {
+  mail = with_report_text("Action: failed\nFinal-Recipient: rfc822; ann@x.o", is_cut_short: true)
+  expect read(mail).recipients.is_empty()
+}
+
+test "a report in the part's header still ends where another part begins" {
+  text = "Final-Recipient: rfc822; outer\n{report("inner")}"
+  expect addresses_in(with_report_text(text)) == ["outer"]
+  expect read(with_report_text(text)).problems == [:runs_on]
+}
+
+test "quoted-printable is undone in the part's header" {
+  text = "Content-Transfer-Encoding: quoted-printable\nFinal-Recipient: utf-8; zo=C3=AB@=\nx.org\n"
+  expect addresses_in(with_report_text(text + each("", "Action: failed\n\n"))) == ["zoë@x.org"]
+}
+
+test "the part's Content-Type may be folded, or come after a report's field" {
+  header = each(
+    "Reporting-MTA: dns; mx\ncontent-type : message/delivery-status;\n\tname=a\n",
+    "Content-Description: Content-Type: x\n{report_type}\t(a)\nReporting-MTA: dns; mx\n",
+  )
+  found = read(bounce("b", [note, "{header}\nFinal-Recipient: rfc822; ann\n"]))
+  expect found.summary.reporting_mta == "mx"
+  expect found.recipients.size == 1 and found.problems.is_empty()
 }

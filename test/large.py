@@ -35,6 +35,9 @@ names = [f"{number}@example.com" for number in range(100_000)]
 for title, gap in [("many recipients", "\n"), ("many recipients, run together", "")]:
     assert addresses(title, bounce("b", gap.join(map(recipient, names)), "")) == names
 
+in_header = bounce("b", "".join(map(recipient, names)), "").replace("status\n\n", "status\n")
+assert addresses("many recipients, in the part's header", in_header) == names
+
 words = ['é"\\\x1b'] * 1_000_000
 report = recipient("ann") + "Diagnostic-Code: smtp; " + "\n\t".join(words) + "\n"
 [record] = records("a long fold", bounce("b", report, ""))
