@@ -1,5 +1,6 @@
 // The syntax of a delivery report (RFC 3464, section 2.1): blocks of "Name: value" fields, with
 // blank lines between the blocks. This module doesn't know what any field means.
+import ./syntax { begins_field, is_unfolding, name_on, text_on }
 
 // The name is in lower case, and the value is unfolded and trimmed. Text that begins a block
 // without a name is a field whose name is empty.
@@ -17,6 +18,12 @@ pub fn is_name(text: Str) -> Bool {
 
 // Returns the field that begins on this line, if one does.
 pub fn field_on(line: Str) -> Field? {
+  claim (result is not none) == begins_field(line)
+  claim if result is some(field) { field.name == name_on(line) and field.value == text_on(line) }
+
+  // A folded line never begins a field, whatever it says.
+  claim if line.starts_with(" ") or line.starts_with("\t") { result is none }
+
   (before, some(value)) = line.cut(':') else return none
   name = before.trim_end()
   is_link = value.starts_with("//")  // Servers' explanations often have a line that's a URL.
@@ -35,12 +42,27 @@ fn Field.continue_with(edit self, line: Str) {
 
 // Only an empty line ends a block. A line of spaces is part of a fold, as in RFC 5322, section 4.2.
 pub fn blocks(lines: [Str]) -> List<Block> {
-  lines.split_where(line => line.is_empty()).map(run => unfold(run)).filter(block => block.size > 0)
+  claim syntax.are_blocks_of(result, lines)
+
+  paragraphs = lines.split_where(line => line.is_empty())
+  var found = List<Block>()
+  for at, paragraph in paragraphs {
+    invariant syntax.are_unfoldings(found, paragraphs[..at])
+
+    block = unfold(paragraph)
+    if not block.is_empty() { found.push(block) }
+  }
+
+  found
 }
 
 fn unfold(lines: [Str]) -> Block {
+  claim is_unfolding(result, lines)
+
   var block = Block()
-  for line in lines {
+  for at, line in lines {
+    invariant is_unfolding(block, lines[..at])
+
     if field_on(line) is some(field) {
       block.push(field)
     } else if edit block.last() is some(field) {

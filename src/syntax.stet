@@ -1,0 +1,66 @@
+// What a report's lines mean, for the claims in fields.stet and reports.stet. Nothing here may call
+// the code that it judges, or a slip there would change the claims too.
+import ./fields { Block, Field }
+
+const spaces = ascii_set(" \t\n\r\u{c}")
+
+// Whether the line begins with a name and a colon, and isn't a URL.
+pub spec fn begins_field(line: [u8]) -> Bool {
+  (before, some(after)) = line.cut(':') else return false
+  name = before.trim_end_chars(spaces)
+  name.size > 0
+    and name[0] is 'a'..='z' | 'A'..='Z'
+    and (every c in name { c is 'a'..='z' | 'A'..='Z' | '0'..='9' | '-' | '_' | '.' })
+    and not after.starts_with("//")
+}
+
+pub spec fn name_on(line: [u8]) -> [u8] { line.cut(':').0.trim_end_chars(spaces).lower_ascii() }
+
+// What the line adds to a value.
+pub spec fn text_on(line: [u8]) -> [u8] {
+  if begins_field(line) and line.cut(':').1 is some(after) { after.trim() } else { line.trim() }
+}
+
+// All that these lines say, with one space for each fold.
+spec fn joined(lines: [Str]) -> [u8] {
+  last = lines.last() else return []
+  before = joined(lines[..lines.size - 1])
+  piece = text_on(last)
+  if before.size == 0 or piece.size == 0 { before + piece } else { before + " " + piece }
+}
+
+pub spec fn has_text(lines: [Str]) -> Bool {
+  any line in lines {
+    begins_field(line) or any c in utf8_chars(line) { not is_blank_char(c) }
+  }
+}
+
+// Whether these are the lines' fields, in order. Each has the name on its first line, and all the
+// text from there to the next field's first line. Any text ahead of the first is a nameless field.
+pub spec fn is_unfolding(block: [Field], lines: [Str]) -> Bool {
+  decreases block.size
+
+  field = block.last() else return not has_text(lines)
+  start = lines.find_last_where(line => begins_field(line))
+    else return block.size == 1 and field.name == "" and has_text(lines)
+
+  field.name == name_on(lines[start])
+    and field.value == joined(lines[start..])
+    and is_unfolding(block[..block.size - 1], lines[..start])
+}
+
+// Whether there's one block for each of these paragraphs that isn't blank, in order.
+pub spec fn are_unfoldings(blocks: [Block], paragraphs: [[Str]]) -> Bool {
+  decreases paragraphs.size
+
+  last = paragraphs.last() else return blocks.size == 0
+  earlier = paragraphs[..paragraphs.size - 1]
+  if not has_text(last) { return are_unfoldings(blocks, earlier) }
+
+  block = blocks.last() else return false
+  is_unfolding(block, last) and are_unfoldings(blocks[..blocks.size - 1], earlier)
+}
+
+pub spec fn are_blocks_of(blocks: [Block], lines: [Str]) -> Bool {
+  are_unfoldings(blocks, lines.split_where(line => line.size == 0))
+}
