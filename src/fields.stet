@@ -93,9 +93,9 @@ pub fn typed(value: Str) -> Typed {
 }
 
 // Returns the server that a field such as Remote-MTA names.
-pub fn server_name(block: [Field], name: Str) -> Text? {
-  without_comments(typed(try value_of(block, name)).text)
-}
+pub fn server_name(block: [Field], name: Str) -> Text? { bare_server(try value_of(block, name)) }
+
+pub fn bare_server(value: Str) -> Text { without_comments(typed(value).text) }
 
 // Returns the value without its comments, which are in parentheses and may nest. Parentheses in a
 // quoted string are kept. So is the whole value if a comment never ends.

@@ -1,7 +1,7 @@
 // One recipient's record, from their fields in the report (RFC 3464, section 2.3).
 import json { Json }
 import ./fields { Field, Typed, value_of }
-import ./outcomes { Outcome, StatusClass }
+import ./outcomes { Outcome, StatusClass, mentions_delay, says_only }
 
 // The flaws that a record was read in spite of. README.md explains each one.
 pub type Warning =
@@ -39,13 +39,51 @@ const field_names: List<Text> = [
 // Whether RFC 3464 defines this field for a recipient.
 pub fn is_recipient_field(field: Field) -> Bool { field_names.has(field.name) }
 
+// The value of the first field with this name, unless that's empty.
+spec fn given(block: [Field], name: Str) -> Text? {
+  at = try block.find_where(field => field.name == name)
+  if block[at].value.size == 0 { none } else { block[at].value }
+}
+
+spec fn given_address(block: [Field], name: Str) -> Typed? { parse_address(try given(block, name)) }
+
+pub spec fn has_address(block: [Field]) -> Bool {
+  given_address(block, "final-recipient") is not none
+    or given_address(block, "original-recipient") is not none
+}
+
+// Whether each value in the record comes from the field that it's meant to, among these.
+pub spec fn is_record_of(record: Recipient, block: [Field]) -> Bool {
+  original = given_address(block, "original-recipient")
+  address = (given_address(block, "final-recipient") else original) else return false
+  status = outcomes.parse_status(given(block, "status") else "")
+  diagnostic = given(block, "diagnostic-code").map(value => fields.typed(value))
+  record.address == address.text
+    and record.address_type == address.type_name
+    and record.original_address == original?.text
+    and (record.outcome == :failed)
+      == (says_only(block, "failed") and not mentions_delay(block) and status?.class != :success)
+    and (record.outcome == :delayed) == says_only(block, "delayed")
+    and record.status == status?.code
+    and record.status_class == status?.class
+    and record.explanation == diagnostic?.text
+    and record.explanation_type == diagnostic?.type_name
+    and record.remote_mta == given(block, "remote-mta").map(value => fields.bare_server(value))
+    and record.last_attempt_date == given(block, "last-attempt-date")
+    and record.will_retry_until == given(block, "will-retry-until")
+    and record.final_log_id == given(block, "final-log-id")
+}
+
 // Returns none if the fields have no address.
 pub fn from_fields(block: [Field]) -> Recipient? {
+  claim (result is not none) == has_address(block)
+  claim if result is some(recipient) { is_record_of(recipient, block) }
+
   claim if result is some(recipient) and recipient.outcome == :failed {
-    outcomes.says_only(block, "failed") and not outcomes.mentions_delay(block)
+    says_only(block, "failed") and not mentions_delay(block)
   }
 
-  claim if result is some(recipient) and outcomes.says_only(block, "delayed") {
+  claim if result is some(recipient) and says_only(block, "delayed") {
     recipient.outcome == :delayed
   }
 
@@ -84,9 +122,11 @@ pub fn has_repeated_field(block: [Field]) -> Bool {
   field_names.any(name => block.count(field => field.name == name) > 1)
 }
 
+fn address_in(block: [Field], name: Str) -> Typed? { parse_address(try value_of(block, name)) }
+
 // Other types of address, such as X.400's, have their own syntax and are left as they're written.
-fn address_in(block: [Field], name: Str) -> Typed? {
-  var address = fields.typed(try value_of(block, name))
+pub fn parse_address(value: Str) -> Typed? {
+  var address = fields.typed(value)
   if (address.type_name else "rfc822") is "rfc822" | "utf-8" {
     address.text = bare_address(address.text)
   }
