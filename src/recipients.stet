@@ -1,6 +1,7 @@
 // One recipient's record, from their fields in the report (RFC 3464, section 2.3).
 import json { Json }
 import ./fields { Field, Typed, value_of }
+import ./grouping { is_about_recipient, repeats_field }
 import ./outcomes { Outcome, StatusClass, mentions_delay, says_only }
 
 // The flaws that a record was read in spite of. README.md explains each one.
@@ -37,7 +38,11 @@ const field_names: List<Text> = [
 ]
 
 // Whether RFC 3464 defines this field for a recipient.
-pub fn is_recipient_field(field: Field) -> Bool { field_names.has(field.name) }
+pub fn is_recipient_field(field: Field) -> Bool {
+  claim result == is_about_recipient(field)
+
+  field_names.has(field.name)
+}
 
 // The value of the first field with this name, unless that's empty.
 spec fn given(block: [Field], name: Str) -> Text? {
@@ -48,12 +53,14 @@ spec fn given(block: [Field], name: Str) -> Text? {
 spec fn given_address(block: [Field], name: Str) -> Typed? { parse_address(try given(block, name)) }
 
 pub spec fn has_address(block: [Field]) -> Bool {
+  opaque
   given_address(block, "final-recipient") is not none
     or given_address(block, "original-recipient") is not none
 }
 
 // Whether each value in the record comes from the field that it's meant to, among these.
 pub spec fn is_record_of(record: Recipient, block: [Field]) -> Bool {
+  opaque
   original = given_address(block, "original-recipient")
   address = (given_address(block, "final-recipient") else original) else return false
   status = outcomes.parse_status(given(block, "status") else "")
@@ -119,6 +126,8 @@ pub fn from_fields(block: [Field]) -> Recipient? {
 }
 
 pub fn has_repeated_field(block: [Field]) -> Bool {
+  claim result == repeats_field(block)
+
   field_names.any(name => block.count(field => field.name == name) > 1)
 }
 

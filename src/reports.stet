@@ -1,7 +1,9 @@
 // Reads the text of a message/delivery-status part (RFC 3464, section 2).
 import json { Json }
 import ./fields { Block, Field, server_name, value_of }
+import ./grouping { are_records_of }
 import ./recipients { Recipient, Warning }
+import ./syntax { ends_report }
 
 // The fields that are about the whole message (section 2.2).
 pub data Summary {
@@ -33,6 +35,11 @@ pub data Report { summary: Summary, recipients: List<Recipient>, problems: List<
 
 // `is_cut_short` means that the file ended before the report's part did.
 pub fn parse(text: Str, is_cut_short: Bool = false) -> Report {
+  spec source = syntax.report_lines(text, is_cut_short)
+  spec blocks = fields.blocks(source)
+  claim syntax.are_blocks_of(blocks, source)
+  claim are_records_of(result.recipients, grouping.groups_in_all(blocks))
+
   var lines = text.lines()
 
   // Half a line could hold half an address, or 5.1.1 in place of 5.1.10.
@@ -53,14 +60,16 @@ pub fn parse(text: Str, is_cut_short: Bool = false) -> Report {
 // message. This returns the lines before that.
 fn own_lines(lines: [Str]) -> [Str] {
   claim result.size <= lines.size and result == lines[..result.size]
-  claim every line in result { not begins_other_part(line) }
-  claim result.size == lines.size or begins_other_part(lines[result.size])
+  claim every line in result { not ends_report(line) }
+  claim result.size == lines.size or ends_report(lines[result.size])
 
   lines[..lines.find_where(line => begins_other_part(line)) else lines.size]
 }
 
 // Whether this is a boundary line, or a field that belongs to the header of a part or of a mail.
 fn begins_other_part(line: Str) -> Bool {
+  claim result == ends_report(line)
+
   line.starts_with("--")
     or (fields.field_on(line) is some(field) and field.name is "content-type" | "from" | "received")
 }
@@ -72,17 +81,35 @@ pub fn begins_report_field(line: Str) -> Bool {
 }
 
 fn Report.note_early_end(edit self, problem: Problem) {
+  claim every groups: List<Block> {
+    if are_records_of(old @recipients, groups) { are_records_of(@recipients, groups) }
+  }
+
   @problems.push(problem)
   if edit @recipients.last() is some(last) { last.warnings.push(:may_be_incomplete) }
 }
 
 fn parse_lines(lines: [Str]) -> Report {
+  claim are_records_of(result.recipients, grouping.groups_in_all(fields.blocks(lines)))
+
   blocks = fields.blocks(lines)
   var report = Report { summary: summarize(blocks.first() else []), recipients: [], problems: [] }
 
   // The first block is searched too, since some servers leave out the summary, or the blank line
   // after it.
-  for block in blocks { report.add_block(block) }
+  for at, block in blocks {
+    invariant are_records_of(report.recipients, grouping.groups_in_all(blocks[..at]))
+
+    spec before = report.recipients
+    report.add_block(block)
+    proof grouping.records_join(
+      before,
+      grouping.groups_in_all(blocks[..at]),
+      report.recipients[before.size..],
+      grouping.groups_in(block),
+    )
+  }
+
   if report.recipients.is_empty() { report.problems.push(:no_recipients) }
 
   report
@@ -98,7 +125,16 @@ fn summarize(block: [Field]) -> Summary {
   }
 }
 
+// Whether the only change to the records is that these groups' were added.
+spec fn adds_records(before: Report, after: Report, groups: [List<Field>]) -> Bool {
+  before.recipients.size <= after.recipients.size
+    and after.recipients[..before.recipients.size] == before.recipients
+    and are_records_of(after.recipients[before.recipients.size..], groups)
+}
+
 fn Report.add_block(edit self, block: [Field]) {
+  claim adds_records(old self, self, grouping.groups_in(block))
+
   if block.any(field => field.name.is_empty()) { @problems.push_unique(:stray_text) }
 
   known = block.filter(field => recipients.is_recipient_field(field))
@@ -108,7 +144,11 @@ fn Report.add_block(edit self, block: [Field]) {
   if not is_several and not may_name_two(known) { return @add_recipient(known, none) }
 
   if is_several and separate(known) is some(groups) {
-    for group in groups { @add_recipient(group, :run_together) }
+    for at, group in groups {
+      invariant adds_records(old self, self, groups[..at])
+
+      @add_recipient(group, :run_together)
+    }
   } else {
     @add_addresses_alone(known)
   }
@@ -116,8 +156,18 @@ fn Report.add_block(edit self, block: [Field]) {
 
 // Keeps just who the recipients are, so that each one's outcome is unknown.
 fn Report.add_addresses_alone(edit self, block: [Field]) {
+  spec name = if grouping.times(block, "final-recipient") > 0 {
+    "final-recipient"
+  } else {
+    "original-recipient"
+  }
+
+  claim adds_records(old self, self, grouping.each_alone(block, name))
+
   has_final = block.any(field => field.name == "final-recipient")
-  for field in block {
+  for at, field in block {
+    invariant adds_records(old self, self, grouping.each_alone(block[..at], name))
+
     if has_final and field.name == "original-recipient" {
       @problems.push_unique(:unclear_original)
     } else if is_address(field) {
@@ -127,6 +177,14 @@ fn Report.add_addresses_alone(edit self, block: [Field]) {
 }
 
 fn Report.add_recipient(edit self, group: [Field], warning: Warning?) {
+  claim if recipients.has_address(group) {
+    @recipients.size == (old @recipients).size + 1
+      and @recipients[..@recipients.size - 1] == old @recipients
+      and recipients.is_record_of(@recipients[@recipients.size - 1], group)
+  } else {
+    @recipients == old @recipients
+  }
+
   var recipient = recipients.from_fields(group) else {
     @problems.push_unique(:no_address)
     return
@@ -139,12 +197,16 @@ fn Report.add_recipient(edit self, group: [Field], warning: Warning?) {
 fn is_address(field: Field) -> Bool { field.name is "final-recipient" | "original-recipient" }
 
 fn names_several(block: [Field]) -> Bool {
+  claim result == grouping.repeats_address(block)
+
   recipients.has_repeated_field(block.filter(field => is_address(field)))
 }
 
 // Whether an Original-Recipient and a Final-Recipient may be two people, with an action each. They
 // aren't separated, since they may also be one person whose "failed" is followed by "delayed".
 fn may_name_two(block: [Field]) -> Bool {
+  claim result == grouping.has_action_for_each(block)
+
   last = block.find_last_where(field => is_address(field)) else return false
   block[..last].any(field => is_address(field))
     and block[..last].any(field => field.name == "action")
@@ -154,8 +216,15 @@ fn may_name_two(block: [Field]) -> Bool {
 // Separates recipients who have no blank line between them. Returns none unless each has their
 // address first, an action and no field twice, since a field could otherwise be a neighbor's.
 fn separate(block: [Field]) -> List<Block>? {
+  proved require block.size > 0
+  claim (result is not none) == grouping.is_separable(block)
+  claim if result is some(groups) { groups == grouping.sections(block) }
+
   var groups = List<Block>()
   for at, field in block {
+    invariant groups == grouping.sections(block[..at])
+    invariant at == 0 or grouping.is_address_field(block[0])
+
     if is_address(field) and (at == 0 or not is_address(block[at - 1])) { groups.push([]) }
     edit group = groups.last() else return none
     group.push(field)

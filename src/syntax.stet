@@ -64,3 +64,20 @@ pub spec fn are_unfoldings(blocks: [Block], paragraphs: [[Str]]) -> Bool {
 pub spec fn are_blocks_of(blocks: [Block], lines: [Str]) -> Bool {
   are_unfoldings(blocks, lines.split_where(line => line.size == 0))
 }
+
+// Whether this is a boundary line, or a field that only the header of a part or of a mail has.
+pub spec fn ends_report(line: [u8]) -> Bool {
+  line.starts_with("--")
+    or (begins_field(line)
+      and (name_on(line) == "content-type"
+        or name_on(line) == "from"
+        or name_on(line) == "received"))
+}
+
+// The lines of the report in this text. An unfinished last line is left out if the file ends there.
+pub spec fn report_lines(text: Str, is_cut_short: Bool) -> [Str] {
+  all = text.lines()
+  is_unfinished = is_cut_short and not text.ends_with("\n") and all.size > 0
+  whole = if is_unfinished { all[..all.size - 1] } else { all[..] }
+  whole[..whole.find_where(line => ends_report(line)) else whole.size]
+}

@@ -1,0 +1,105 @@
+// Whose each field is, for the claims in reports.stet. Nothing here may call the code that it
+// judges, or a slip there would change the claims too.
+import ./fields { Block, Field }
+import ./recipients { Recipient, has_address, is_record_of }
+
+pub spec fn is_address_field(field: Field) -> Bool {
+  field.name == "final-recipient" or field.name == "original-recipient"
+}
+
+pub spec fn is_about_recipient(field: Field) -> Bool {
+  is_address_field(field)
+    or field.name is "action" | "status" | "remote-mta" | "diagnostic-code"
+    or field.name is "last-attempt-date" | "final-log-id" | "will-retry-until"
+}
+
+pub spec fn times(fields: [Field], name: Str) -> Int { fields.count(field => field.name == name) }
+
+pub spec fn repeats_address(fields: [Field]) -> Bool {
+  times(fields, "final-recipient") > 1 or times(fields, "original-recipient") > 1
+}
+
+// Whether there are two actions, and an address comes after both an action and another address.
+pub spec fn has_action_for_each(fields: [Field]) -> Bool {
+  times(fields, "action") > 1 and any at, field in fields {
+    is_address_field(field)
+      and fields[..at].any(earlier => is_address_field(earlier))
+      and fields[..at].any(earlier => earlier.name == "action")
+  }
+}
+
+// The fields, cut ahead of each address that follows another kind of field.
+pub spec fn sections(fields: [Field]) -> List<List<Field>> {
+  claim (result.size == 0) == (fields.size == 0)
+
+  last = fields.last() else return []
+  earlier = fields[..fields.size - 1]
+  before = sections(earlier)
+  if earlier.size == 0
+      or (is_address_field(last) and not is_address_field(earlier[earlier.size - 1])) {
+    return before + [[last]]
+  }
+
+  before[..before.size - 1] + [before[before.size - 1] + [last]]
+}
+
+pub spec fn repeats_field(fields: [Field]) -> Bool {
+  any field in fields { is_about_recipient(field) and times(fields, field.name) > 1 }
+}
+
+spec fn is_clear(section: [Field]) -> Bool {
+  times(section, "action") > 0 and not repeats_field(section)
+}
+
+pub spec fn is_separable(fields: [Field]) -> Bool {
+  fields.size > 0
+    and is_address_field(fields[0])
+    and every section in sections(fields) { is_clear(section) }
+}
+
+pub spec fn is_one_recipient(fields: [Field]) -> Bool {
+  not repeats_address(fields) and not has_action_for_each(fields)
+}
+
+pub spec fn is_unclear(fields: [Field]) -> Bool {
+  not is_one_recipient(fields) and not (repeats_address(fields) and is_separable(fields))
+}
+
+// Each field with this name, in a group by itself.
+pub spec fn each_alone(fields: [Field], name: Str) -> List<List<Field>> {
+  last = fields.last() else return []
+  each_alone(fields[..fields.size - 1], name) + if last.name == name { [[last]] } else { [] }
+}
+
+// The fields of each recipient in a block.
+pub spec fn groups_in(block: [Field]) -> List<List<Field>> {
+  fields = block.filter(field => is_about_recipient(field))
+  if fields.size == 0 { return [] }
+  if is_one_recipient(fields) { return [fields] }
+  if not is_unclear(fields) { return sections(fields) }
+
+  has_final = times(fields, "final-recipient") > 0
+  each_alone(fields, if has_final { "final-recipient" } else { "original-recipient" })
+}
+
+pub spec fn groups_in_all(blocks: [Block]) -> List<List<Field>> {
+  last = blocks.last() else return []
+  groups_in_all(blocks[..blocks.size - 1]) + groups_in(last)
+}
+
+// Whether there's one record for each group that has an address, in order, and no other.
+pub spec fn are_records_of(records: [Recipient], groups: [List<Field>]) -> Bool {
+  named = groups.filter(group => has_address(group))
+  records.size == named.size
+    and every at in 0..records.size { is_record_of(records[at], named[at]) }
+}
+
+pub proof fn records_join(
+  a: [Recipient],
+  a_groups: [List<Field>],
+  b: [Recipient],
+  b_groups: [List<Field>],
+) {
+  require are_records_of(a, a_groups), are_records_of(b, b_groups)
+  claim are_records_of(a + b, a_groups + b_groups)
+}
