@@ -1,6 +1,9 @@
 // Whose each field is, for the claims in reports.stet. Nothing here may call the code that it
 // judges, or a slip there would change the claims too.
+part proofs/grouping
+
 import ./fields { Block, Field }
+import ./outcomes { mentions_delay, says_only }
 import ./recipients { Recipient, has_address, is_record_of }
 
 pub spec fn is_address_field(field: Field) -> Bool {
@@ -31,6 +34,7 @@ pub spec fn has_action_for_each(fields: [Field]) -> Bool {
 // The fields, cut ahead of each address that follows another kind of field.
 pub spec fn sections(fields: [Field]) -> List<List<Field>> {
   claim (result.size == 0) == (fields.size == 0)
+  claim result.flat_map(section => section) == fields
 
   last = fields.last() else return []
   earlier = fields[..fields.size - 1]
@@ -67,6 +71,8 @@ pub spec fn is_unclear(fields: [Field]) -> Bool {
 
 // Each field with this name, in a group by itself.
 pub spec fn each_alone(fields: [Field], name: Str) -> List<List<Field>> {
+  claim every group in result { group.size == 1 and group[0].name == name }
+
   last = fields.last() else return []
   each_alone(fields[..fields.size - 1], name) + if last.name == name { [[last]] } else { [] }
 }
@@ -83,6 +89,10 @@ pub spec fn groups_in(block: [Field]) -> List<List<Field>> {
 }
 
 pub spec fn groups_in_all(blocks: [Block]) -> List<List<Field>> {
+  claim every group in result {
+    any block in blocks { groups_in(block).has(group) }
+  }
+
   last = blocks.last() else return []
   groups_in_all(blocks[..blocks.size - 1]) + groups_in(last)
 }
@@ -94,12 +104,25 @@ pub spec fn are_records_of(records: [Recipient], groups: [List<Field>]) -> Bool 
     and every at in 0..records.size { is_record_of(records[at], named[at]) }
 }
 
-pub proof fn records_join(
-  a: [Recipient],
-  a_groups: [List<Field>],
-  b: [Recipient],
-  b_groups: [List<Field>],
-) {
-  require are_records_of(a, a_groups), are_records_of(b, b_groups)
-  claim are_records_of(a + b, a_groups + b_groups)
+// Whether the record's address is given among these fields, and they say that mail failed and
+// nothing about a delay.
+spec fn says_failed(fields: [Field], record: Recipient) -> Bool {
+  (any field in fields { gives_address(field, record) })
+    and says_only(fields, "failed")
+    and not mentions_delay(fields)
+}
+
+spec fn gives_address(field: Field, record: Recipient) -> Bool {
+  is_address_field(field) and recipients.parse_address(field.value)?.text == record.address
+}
+
+// Whether the block is reason enough to drop this recipient from a list. Only a second address of
+// the same kind can make any of it somebody else's.
+pub spec fn shows_failure(block: [Field], record: Recipient) -> Bool {
+  opaque
+  says_failed(block, record)
+    or (repeats_address(block)
+      and any section in sections(block.filter(field => is_about_recipient(field))) {
+        says_failed(section, record)
+      })
 }

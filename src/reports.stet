@@ -40,6 +40,15 @@ pub fn parse(text: Str, is_cut_short: Bool = false) -> Report {
   claim syntax.are_blocks_of(blocks, source)
   claim are_records_of(result.recipients, grouping.groups_in_all(blocks))
 
+  // Nobody is dropped from a list unless the report's text says that their mail failed.
+  claim every record in result.recipients {
+    if record.outcome == :failed {
+      any block in blocks { grouping.shows_failure(block, record) }
+    }
+  } by {
+    grouping.failures_are_shown(result.recipients, blocks)
+  }
+
   var lines = text.lines()
 
   // Half a line could hold half an address, or 5.1.1 in place of 5.1.10.
