@@ -35,6 +35,9 @@ pub spec fn has_action_for_each(fields: [Field]) -> Bool {
 pub spec fn sections(fields: [Field]) -> List<List<Field>> {
   claim (result.size == 0) == (fields.size == 0)
   claim result.flat_map(section => section) == fields
+  claim every field in fields {
+    any section in result { section.has(field) }
+  }
 
   last = fields.last() else return []
   earlier = fields[..fields.size - 1]
@@ -72,6 +75,9 @@ pub spec fn is_unclear(fields: [Field]) -> Bool {
 // Each field with this name, in a group by itself.
 pub spec fn each_alone(fields: [Field], name: Str) -> List<List<Field>> {
   claim every group in result { group.size == 1 and group[0].name == name }
+  claim every field in fields {
+    if field.name == name { result.has([field]) }
+  }
 
   last = fields.last() else return []
   each_alone(fields[..fields.size - 1], name) + if last.name == name { [[last]] } else { [] }
@@ -89,8 +95,14 @@ pub spec fn groups_in(block: [Field]) -> List<List<Field>> {
 }
 
 pub spec fn groups_in_all(blocks: [Block]) -> List<List<Field>> {
+  opaque
+
   claim every group in result {
     any block in blocks { groups_in(block).has(group) }
+  }
+
+  claim every block in blocks {
+    every group in groups_in(block) { result.has(group) }
   }
 
   last = blocks.last() else return []
@@ -99,6 +111,7 @@ pub spec fn groups_in_all(blocks: [Block]) -> List<List<Field>> {
 
 // Whether there's one record for each group that has an address, in order, and no other.
 pub spec fn are_records_of(records: [Recipient], groups: [List<Field>]) -> Bool {
+  opaque
   named = groups.filter(group => has_address(group))
   records.size == named.size
     and every at in 0..records.size { is_record_of(records[at], named[at]) }
@@ -125,4 +138,47 @@ pub spec fn shows_failure(block: [Field], record: Recipient) -> Bool {
       and any section in sections(block.filter(field => is_about_recipient(field))) {
         says_failed(section, record)
       })
+}
+
+pub spec fn has_both_addresses(fields: [Field]) -> Bool {
+  times(fields, "final-recipient") > 0 and times(fields, "original-recipient") > 0
+}
+
+// Whether there's nothing in the block to complain of.
+pub spec fn is_readable(block: [Field]) -> Bool {
+  opaque
+  fields = block.filter(field => is_about_recipient(field))
+  (every field in block { field.name != "" })
+    and (every group in groups_in(block) { has_address(group) })
+    and not (is_unclear(fields) and has_both_addresses(fields))
+}
+
+// Whether the record has this field's address, in the place for its kind.
+spec fn has_address_of(record: Recipient, field: Field) -> Bool {
+  kept = if field.name == "final-recipient" {
+    some(record.address)
+  } else {
+    record.original_address
+  }
+
+  kept == recipients.parse_address(field.value)?.text
+}
+
+spec fn names_someone(field: Field) -> Bool {
+  is_address_field(field) and recipients.parse_address(field.value) is not none
+}
+
+// Whether everyone whom the block names is in a record.
+pub spec fn is_covered(block: [Field], records: [Recipient]) -> Bool {
+  opaque
+  every field in block {
+    if names_someone(field) {
+      any record in records { has_address_of(record, field) }
+    }
+  }
+}
+
+pub spec fn differ_only_in_warnings(a: [Recipient], b: [Recipient]) -> Bool {
+  a.size == b.size
+    and every at in 0..a.size { b[at] == Recipient { ..a[at], warnings: b[at].warnings } }
 }

@@ -1,7 +1,7 @@
 // Reads the text of a message/delivery-status part (RFC 3464, section 2).
 import json { Json }
 import ./fields { Block, Field, server_name, value_of }
-import ./grouping { are_records_of }
+import ./grouping { are_records_of, is_readable }
 import ./recipients { Recipient, Warning }
 import ./syntax { ends_report }
 
@@ -49,19 +49,36 @@ pub fn parse(text: Str, is_cut_short: Bool = false) -> Report {
     grouping.failures_are_shown(result.recipients, blocks)
   }
 
+  claim result.problems.is_empty()
+    == (not is_cut_short
+      and source.size == text.lines().size
+      and result.recipients.size > 0
+      and every block in blocks { is_readable(block) })
+
+  // Nobody goes missing in silence.
+  claim if result.problems.is_empty() {
+    every block in blocks { grouping.is_covered(block, result.recipients) }
+  } by {
+    grouping.readable_blocks_are_covered(result.recipients, blocks)
+  }
+
   var lines = text.lines()
 
   // Half a line could hold half an address, or 5.1.1 in place of 5.1.10.
   if is_cut_short and not text.ends_with("\n") { _ = lines.pop() }
 
   own = own_lines(lines)
+  prove own == source
   var report = parse_lines(own)
+  spec unmarked = report.recipients
   if own.size < lines.size {
     report.note_early_end(:runs_on)
   } else if is_cut_short {
     report.note_early_end(:cut_short)
   }
 
+  proof grouping.warnings_are_ignored(unmarked, report.recipients, grouping.groups_in_all(blocks))
+  prove are_records_of(report.recipients, grouping.groups_in_all(blocks))
   report
 }
 
@@ -90,9 +107,8 @@ pub fn begins_report_field(line: Str) -> Bool {
 }
 
 fn Report.note_early_end(edit self, problem: Problem) {
-  claim every groups: List<Block> {
-    if are_records_of(old @recipients, groups) { are_records_of(@recipients, groups) }
-  }
+  claim @problems.size > 0
+  claim grouping.differ_only_in_warnings(old @recipients, @recipients)
 
   @problems.push(problem)
   if edit @recipients.last() is some(last) { last.warnings.push(:may_be_incomplete) }
@@ -100,6 +116,8 @@ fn Report.note_early_end(edit self, problem: Problem) {
 
 fn parse_lines(lines: [Str]) -> Report {
   claim are_records_of(result.recipients, grouping.groups_in_all(fields.blocks(lines)))
+  claim result.problems.is_empty()
+    == (result.recipients.size > 0 and every block in fields.blocks(lines) { is_readable(block) })
 
   blocks = fields.blocks(lines)
   var report = Report { summary: summarize(blocks.first() else []), recipients: [], problems: [] }
@@ -108,6 +126,8 @@ fn parse_lines(lines: [Str]) -> Report {
   // after it.
   for at, block in blocks {
     invariant are_records_of(report.recipients, grouping.groups_in_all(blocks[..at]))
+
+    invariant report.problems.is_empty() == every done in blocks[..at] { is_readable(done) }
 
     spec before = report.recipients
     report.add_block(block)
@@ -143,6 +163,7 @@ spec fn adds_records(before: Report, after: Report, groups: [List<Field>]) -> Bo
 
 fn Report.add_block(edit self, block: [Field]) {
   claim adds_records(old self, self, grouping.groups_in(block))
+  claim @problems.is_empty() == ((old @problems).is_empty() and is_readable(block))
 
   if block.any(field => field.name.is_empty()) { @problems.push_unique(:stray_text) }
 
@@ -153,7 +174,10 @@ fn Report.add_block(edit self, block: [Field]) {
   if not is_several and not may_name_two(known) { return @add_recipient(known, none) }
 
   if is_several and separate(known) is some(groups) {
+    spec had_none = @problems.is_empty()
     for at, group in groups {
+      invariant @problems.is_empty()
+        == (had_none and every done in groups[..at] { recipients.has_address(done) })
       invariant adds_records(old self, self, groups[..at])
 
       @add_recipient(group, :run_together)
@@ -172,10 +196,18 @@ fn Report.add_addresses_alone(edit self, block: [Field]) {
   }
 
   claim adds_records(old self, self, grouping.each_alone(block, name))
+  claim @problems.is_empty()
+    == ((old @problems).is_empty()
+      and not grouping.has_both_addresses(block)
+      and every group in grouping.each_alone(block, name) { recipients.has_address(group) })
 
   has_final = block.any(field => field.name == "final-recipient")
   for at, field in block {
     invariant adds_records(old self, self, grouping.each_alone(block[..at], name))
+    invariant @problems.is_empty()
+      == ((old @problems).is_empty()
+        and not (has_final and grouping.times(block[..at], "original-recipient") > 0)
+        and every group in grouping.each_alone(block[..at], name) { recipients.has_address(group) })
 
     if has_final and field.name == "original-recipient" {
       @problems.push_unique(:unclear_original)
@@ -186,6 +218,7 @@ fn Report.add_addresses_alone(edit self, block: [Field]) {
 }
 
 fn Report.add_recipient(edit self, group: [Field], warning: Warning?) {
+  claim @problems.is_empty() == ((old @problems).is_empty() and recipients.has_address(group))
   claim if recipients.has_address(group) {
     @recipients.size == (old @recipients).size + 1
       and @recipients[..@recipients.size - 1] == old @recipients

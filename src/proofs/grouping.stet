@@ -67,3 +67,78 @@ pub proof fn failures_are_shown(records: [Recipient], blocks: [Block]) {
     failure_is_in_blocks(blocks, named[at], records[at])
   }
 }
+
+proof fn address_is_in_group(block: [Field], field: Field) {
+  require is_readable(block), block.has(field), is_address_field(field)
+  claim any group in groups_in(block) { group.has(field) and times(group, field.name) == 1 }
+
+  fields = block.filter(each => is_about_recipient(each))
+  prove fields.has(field)
+  prove times(fields, field.name) > 0
+  if is_one_recipient(fields) {
+    prove groups_in(block)[0] == fields
+  } else if is_unclear(fields) {
+    prove groups_in(block).has([field])
+    prove times([field], field.name) == 1
+  } else if sections(fields).first_where(section => section.has(field)) is some(section) {
+    prove not repeats_field(section)
+    prove times(section, field.name) == 1
+  }
+}
+
+proof fn group_has_address(group: [Field], field: Field) {
+  require names_someone(field), group.has(field), times(group, field.name) == 1
+  claim has_address(group)
+
+  prove group.find_where(each => each.name == field.name) is some(at) and group[at] == field
+}
+
+proof fn address_is_in_record(group: [Field], field: Field, record: Recipient) {
+  require names_someone(field), group.has(field), times(group, field.name) == 1
+  require is_record_of(record, group)
+  claim has_address_of(record, field)
+
+  prove group.find_where(each => each.name == field.name) is some(at) and group[at] == field
+}
+
+proof fn field_is_covered(records: [Recipient], blocks: [Block], block: Block, field: Field) {
+  require are_records_of(records, groups_in_all(blocks)), blocks.has(block)
+  require is_readable(block), block.has(field), names_someone(field)
+  claim any record in records { has_address_of(record, field) }
+
+  address_is_in_group(block, field)
+  named = groups_in_all(blocks).filter(group => has_address(group))
+  if groups_in(block).first_where(group => group.has(field) and times(group, field.name) == 1)
+      is some(group) {
+    group_has_address(group, field)
+    prove named.has(group)
+    if named.find(group) is some(at) {
+      prove identical(named[at], group)
+      address_is_in_record(named[at], field, records[at])
+    }
+  }
+}
+
+pub proof fn readable_blocks_are_covered(records: [Recipient], blocks: [Block]) {
+  require are_records_of(records, groups_in_all(blocks))
+  claim every block in blocks {
+    if is_readable(block) { is_covered(block, records) }
+  }
+
+  prove every block in blocks {
+    if is_readable(block) { is_covered(block, records) }
+  } by {
+    prove every field in block {
+      if names_someone(field) {
+        any record in records { has_address_of(record, field) }
+      }
+    } by {
+      field_is_covered(records, blocks, block, field)
+    }
+  }
+}
+
+pub proof fn warnings_are_ignored(a: [Recipient], b: [Recipient], groups: [List<Field>]) {
+  require are_records_of(a, groups), differ_only_in_warnings(a, b)
+  claim are_records_of(b, groups)
+}
