@@ -11,7 +11,19 @@ pub table Unreadable | message: Str {
   bad_encoding       | "the report's transfer encoding is unknown or damaged"
 }
 
+spec fn is_reading_of(report: Report, parsed: Report) -> Bool {
+  report.recipients == parsed.recipients and parsed.problems.is_prefix_of(report.problems)
+}
+
 pub fn read(mail: [u8]) -> Report {
+  // The records come from the bounce's own report and nowhere else, and no problem is dropped.
+  spec whole = mime.parse(mail, mime.Limits {}).0
+  claim if succeeds {
+    layout.own_report(whole) is some(own)
+      and not layout.is_tangled(whole, own)
+      and is_reading_of(result, reports.parse(report_text(mail, own), own.end == mail.size))
+  }
+
   // The parser's complaints are about the whole mail, and most are about the returned message,
   // which may be as malformed as it likes.
   (message, _) = mime.parse(mail, mime.Limits {})

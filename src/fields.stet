@@ -100,8 +100,12 @@ pub fn bare_server(value: Str) -> Text { without_comments(typed(value).text) }
 // Returns the value without its comments, which are in parentheses and may nest. Parentheses in a
 // quoted string are kept. So is the whole value if a comment never ends.
 pub fn without_comments(value: Str) -> Text {
+  claim if not value.has('(') { result == value.trim() }
+
   var kept = "", depth = 0, is_quoted = false, is_escaped = false
   for c in value.chars {
+    invariant if not value.has('(') { depth == 0 and kept + _rest == value }
+
     was_in_comment = depth > 0
     if is_escaped {
       is_escaped = false

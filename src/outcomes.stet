@@ -27,7 +27,11 @@ pub fn parse_status(value: Str) -> Status? {
 fn is_status_number(text: Str) -> Bool { text.size <= 3 and text.parse_digits(10) is not none }
 
 // Returns an Action field's value in lower case, without comments.
-fn action_word(value: Str) -> Text { fields.without_comments(value).lower_ascii() }
+fn action_word(value: Str) -> Text {
+  claim if not value.has('(') { result == value.trim().lower_ascii() }
+
+  fields.without_comments(value).lower_ascii()
+}
 
 table outcome_named(word: Str) -> Outcome {
   "failed"    => :failed
