@@ -1,4 +1,5 @@
 import codec
+import ./entries { Entry, records_of, text_of }
 import ./jumbles { Line, accounts_for, jumbled }
 import ./samples { bounce, multipart, note, report, returned }
 
@@ -201,4 +202,21 @@ test "the part's Content-Type may be folded, or come after a report's field" {
   found = read(bounce("b", [note, "{header}\nFinal-Recipient: rfc822; ann\n"]))
   expect found.summary.reporting_mta == "mx"
   expect found.recipients.size == 1 and found.problems.is_empty()
+}
+
+test "generated recipients come through a whole bounce, in any encoding" (
+  first: Entry,
+  others: List<Entry>,
+) {
+  listed = [first] + others
+  text = "Reporting-MTA: dns; mx.example.net\n\n{text_of(listed, between: "\n")}"
+  mail = each(
+    with_report_text(text),
+    with_report_text("\n{text}"),
+    with_encoded_report("base64", codec.base64(text)),
+    with_encoded_report("quoted-printable", text.replace("@", "=40=\n")),
+  )
+  found = read(mail.replace("\n", each("\n", "\r\n")))
+  expect found.recipients == records_of(listed)
+  expect found.problems.is_empty()
 }

@@ -80,3 +80,41 @@ test "damaged input doesn't hang, reveal the inner report or fail delayed mail" 
     expect not (recipient.address.contains("bob") and recipient.outcome == :failed)
   }
 }
+
+// A file of each kind, with the exit code that it earns.
+table Input | code: u8 | complaint: Str?          | has_records: Bool {
+  good      | 0        | none                     | true
+  partial   | 1        | "the report has text that's in no field, which was skipped" | true
+  inner     | 1        | "the message has no delivery report of its own" | false
+  missing   | 2        | "no such file or folder" | false
+}
+
+test "every file is read, whatever came before it, and the worst sets the exit code"
+    with scenarios {
+  to_bob = "Final-Recipient: rfc822; bob"
+  partial = example.replace(to_bob, "hm\n{to_bob}")
+  inner = bounce("b", [note, returned(example)])
+  files: [(Str, [u8])] = [("good", example), ("partial", partial), ("inner", inner)]
+  inputs = [each(Input.all), each(Input.all), each(Input.all)]
+  var expected = CommandResult {}
+  for input in inputs {
+    expected.exit_code = max(expected.exit_code, input.code)
+    if input.has_records { expected.stdout.add(example_output(input.name)) }
+    if input.complaint is some(text) { expected.stderr.add("dsn: {input.name}: {text}\n") }
+  }
+
+  scenarios.run(main, autostart: false, files: files, () => {
+    expect run_command(inputs.map(input => input.name).join(" ")) == expected
+  })
+}
+
+test "each of a report's problems is printed" with scenarios {
+  with_tool(() => {
+    expect run_command("", input: bounce("b", ["Content-Type: message/delivery-status\n\nhm\n"]))
+      == CommandResult {
+        exit_code: 1,
+        stderr: "dsn: -: the report has text that's in no field, which was skipped\n"
+          + "dsn: -: the report names no recipient\n",
+      }
+  })
+}

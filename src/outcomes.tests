@@ -36,3 +36,17 @@ test "status codes" {
   expect parse_status(each("", "550", "5.1", "5.1.", "5.1.1.1", "3.1.1", "5.1.1000", "5.-1.1"))
     is none
 }
+
+table Comment | text: Str {
+  plain       | "(failed)"
+  nested      | "(a (failed) b)"
+  escaped     | `(a \) failed)`
+  quote       | `(a " b)`
+  folded      | "\n (failed\n\tAction: failed)"
+}
+
+test "comments don't change an action" (before: List<Comment>, after: List<Comment>) {
+  outcome = each(Outcome.all)
+  pieces = before.map(comment => comment.text) + [outcome.name] + after.map(comment => comment.text)
+  expect outcome_of("Action: {pieces.join(" ")}") == outcome
+}
