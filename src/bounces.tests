@@ -220,3 +220,40 @@ test "generated recipients come through a whole bounce, in any encoding" (
   expect found.recipients == records_of(listed)
   expect found.problems.is_empty()
 }
+
+test "any of RFC 3464's fields shows that the report begins in the part's header" {
+  name = each(
+    "Reporting-MTA",
+    "DSN-Gateway",
+    "Received-From-MTA",
+    "Original-Envelope-Id",
+    "Arrival-Date",
+    "Original-Recipient",
+    "Final-Recipient",
+    "Action",
+    "Status",
+    "Remote-MTA",
+    "Diagnostic-Code",
+    "Last-Attempt-Date",
+    "Final-Log-ID",
+    "Will-Retry-Until",
+  )
+  text = "{name}: x\n\nFinal-Recipient: rfc822; bob\n"
+  expect read(with_report_text(text)) == reports.parse(text)
+}
+
+test "a shared boundary is noticed however the pasted message declares it" {
+  declared = each("boundary=Ab", "BOUNDARY=\"Ab\"", "boundary=\n\tAb", "name=boundary; boundary=Ab")
+    + each("", "; a=b", " (c)", "(c)", "\t")
+  pasted = "From: eve@x.org\nContent-Type: multipart/report; {declared}\n"
+  mail = bounce("Ab", [returned(pasted, "text/plain"), report("inner")])
+  expect read(mail.replace("\n", each("\n", "\r\n"))) fails :tangled
+}
+
+test "a second message is noticed with either line ending, and in any case" {
+  mail = each(
+    "{mailbox_line}{nested.trim_suffix("--b--\n")}\n{mailbox_line}Subject: next\n",
+    "{nested}CONTENT-TYPE: text/plain\n",
+  )
+  expect read(mail.replace("\n", each("\n", "\r\n"))).problems == [:more_mail]
+}

@@ -32,8 +32,13 @@ test "every field is read" {
 }
 
 test "an Internet address loses its brackets and comments, and keeps its case" {
-  written =
-    each("rfc822; <Ann@x.org>", "rfc822;\n Ann@x.org (Ann; home)", "Ann@x.org", "<Ann@x.org>")
+  written = each(
+    "rfc822; <Ann@x.org>",
+    "rfc822;\n Ann@x.org (Ann; home)",
+    "Ann@x.org",
+    "<Ann@x.org>",
+    "utf-8; <Ann@x.org>",
+  )
   expect recipient_in("Final-Recipient: {written}")?.address == "Ann@x.org"
 }
 

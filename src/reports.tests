@@ -190,3 +190,8 @@ test "however a report's lines are jumbled, an address is in one record or there
   report = parse(jumbled(lines))
   expect accounts_for(report, lines)
 }
+
+test "the last recipient of a report that's cut short has a warning" {
+  report = parse("{ann}\n{bob}", is_cut_short: true)
+  expect report.recipients.map(recipient => recipient.warnings) == [[], [:may_be_incomplete]]
+}
