@@ -168,12 +168,17 @@ fn Report.add_block(edit self, block: [Field]) {
   if block.any(field => field.name.is_empty()) { @problems.push_unique(:stray_text) }
 
   known = block.filter(field => recipients.is_recipient_field(field))
+
+  // This step keeps the proof quick.
+  prove identical(known, block.filter(field => grouping.is_about_recipient(field)))
   if known.is_empty() { return }
 
   is_several = names_several(known)
   if not is_several and not may_name_two(known) { return @add_recipient(known, none) }
 
   if is_several and separate(known) is some(groups) {
+    // These are the groups that the claims speak of.
+    prove groups == grouping.groups_in(block)
     spec had_none = @problems.is_empty()
     for at, group in groups {
       invariant @problems.is_empty()

@@ -76,10 +76,10 @@ proof fn address_is_in_group(block: [Field], field: Field) {
   prove fields.has(field)
   prove times(fields, field.name) > 0
   if is_one_recipient(fields) {
+    // A lone recipient's group is all of their fields.
     prove groups_in(block)[0] == fields
   } else if is_unclear(fields) {
     prove groups_in(block).has([field])
-    prove times([field], field.name) == 1
   } else if sections(fields).first_where(section => section.has(field)) is some(section) {
     prove not repeats_field(section)
     prove times(section, field.name) == 1
@@ -89,8 +89,6 @@ proof fn address_is_in_group(block: [Field], field: Field) {
 proof fn group_has_address(group: [Field], field: Field) {
   require names_someone(field), group.has(field), times(group, field.name) == 1
   claim has_address(group)
-
-  prove group.find_where(each => each.name == field.name) is some(at) and group[at] == field
 }
 
 proof fn address_is_in_record(group: [Field], field: Field, record: Recipient) {
@@ -112,10 +110,7 @@ proof fn field_is_covered(records: [Recipient], blocks: [Block], block: Block, f
       is some(group) {
     group_has_address(group, field)
     prove named.has(group)
-    if named.find(group) is some(at) {
-      prove identical(named[at], group)
-      address_is_in_record(named[at], field, records[at])
-    }
+    if named.find(group) is some(at) { address_is_in_record(named[at], field, records[at]) }
   }
 }
 
