@@ -6,6 +6,9 @@
   record's `status_class` is `temporary`, so that a list can choose to keep that person.
 - **Is a report the bounce's own if it's nested, but isn't marked as part of a returned message?**
   Where that can't be told, it isn't read. A missed bounce costs less than a dropped subscriber.
+- **Whose is a field that lies between two recipients with no blank line?** If the block reads
+  clearly with each address first, it's read that way, and the records have a `run_together` warning.
+  A server that orders each recipient's fields differently could be misread, and nothing would show it.
 
 ## Rules that must always hold
 1. A report inside the returned message is never taken for the bounce's own, even if the bounce

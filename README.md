@@ -52,7 +52,7 @@ Every key is always there, and is null if the report doesn't give it.
 | `unclear_status` | The status code is missing or malformed. |
 | `repeated_field` | A field came twice. The first was used, except that actions have to agree. |
 | `unindented_line` | A line that wasn't a field was joined to the field above it. |
-| `run_together` | No blank line separated this recipient from another. |
+| `run_together` | No blank line separated this recipient from another, or from what may be another. |
 | `may_be_incomplete` | The report ended badly after this recipient began, so their fields may be cut short. |
 
 | Exit code | Meaning |
@@ -74,6 +74,7 @@ Problems go to standard error with the file's name, and the other files are stil
 - Bounces that are only prose, such as qmail's, and read receipts and abuse reports.
 - A bounce that's forwarded as an attachment, since it looks like a returned message.
 - A report that isn't the first or second part, or whose MIME boundary is missing.
+- A second report in the same bounce. It's taken for the returned message, and skipped in silence.
 - Mailbox (mbox) files. Only the first message is read, so save each bounce in its own file.
 - Extension fields, such as X-Postfix-Queue-ID.
 - Decoding of values. Dates, `=?…?=` words and `+2B` or `\x{…}` escapes are left as written, and
@@ -82,19 +83,54 @@ Problems go to standard error with the file's name, and the other files are stil
 - Checking that a bounce is genuine. Anyone can forge one, and signatures aren't verified.
 
 ## What's proved and what's tested
-Proved, for every input:
-- Among a message's parts, the one that's chosen is a report, and is neither inside nor after a part
-  that's recognized as a returned message. In the standard layout, a note and then a report, that
-  report is chosen. Splitting a message into parts, recognizing each one's kind and refusing a
-  pasted message that shares the bounce's boundary are only tested.
-- A report's lines are kept up to the first that's recognized as beginning another part, and no
-  further. Recognizing that line is only tested.
-- Given a recipient's fields, their outcome is `failed` only if they have an Action, every Action
-  says "failed" and there's no Will-Retry-Until. If they have an Action and every one says
-  "delayed", it's `delayed`, whatever the status code. Removing an Action's comments and ignoring
-  its case are only tested.
+The proofs hold for every input, on runs that don't crash or run out of memory. The numbers are those
+of the rules in NOTES.md.
 
-Everything else is only tested. Generated reports check that folded fields come out whole and that
-each field goes to the right recipient. Generated chains of bounces check that only the outermost
-report is read. There are also tests of damaged input, the JSON, the exit codes, a report on
-100,000 recipients and a bounce of 50 MB. Each file is held in memory while it's read.
+**1. Never the inner report**
+- Proved: A bounce's records come from one part, which is labeled as a report and is the first or
+  second part of the bounce. Neither it nor any part on the way down to it is a returned message, or
+  follows one in the same multipart. A returned message is a part that has one of the four types for
+  that, or a From or Received field. Whenever there's such a report, one is chosen. Its lines stop
+  at the first that begins with `--`, or is a Content-Type, From or Received field.
+- Only tested: Splitting the mail into parts, which extra/mime does. Getting the report's text from
+  its part, including what's in the part's header. Noticing a pasted message that shares the
+  bounce's boundary or header.
+
+**2. Delayed is never failed**
+- Proved: A record is `failed` only if the report's text has a block with that address, in which
+  there's an Action, every Action says "failed", and there's no Will-Retry-Until. If the block
+  repeats Final-Recipient or Original-Recipient, that's true of the recipient's own stretch of it. A
+  recipient whose Actions all say "delayed" is `delayed`, whatever the status code, unless their
+  fields can't be told from a neighbor's.
+- Only tested: Removing comments from an Action. Telling `delivered`, `relayed`, `expanded` and
+  `unknown` apart.
+
+**3. Folded fields are whole**
+- Proved: Each line that begins a field gives one field, in order, in its own block. Its value is
+  all the text up to the next field or empty line, with a space for each fold. An indented line
+  never begins a field.
+- Only tested: Taking a value apart afterward, into its type, address, server name or status code.
+
+**4. One record each, with their own fields**
+- Proved: There's one record for each recipient who has an address, in order, and no other. Each
+  value comes from the first field of the right name among that recipient's own. Recipients with no
+  blank line between them are separated just as NOTES.md says.
+- Only tested: The warnings, the values under `report`, and writing the JSON.
+
+**5. Nothing is lost in silence**
+- Proved: If a report has no problem, each address in its Final-Recipient and Original-Recipient
+  fields is in a record. Its text has a problem exactly when it's cut short, runs on into another
+  part, names nobody, has text in no field or a recipient with no address, or has an
+  Original-Recipient that was skipped.
+- Only tested: Which message a problem gets, printing it, the exit code, and going on to the next
+  file. Noticing that a file is cut short, or holds a second message.
+
+Rules 2 to 5 are proved from the report's decoded text to its records. The terms that the claims use
+are in src/syntax.stet, src/grouping.stet and src/layout.stet, apart from the code that they judge.
+They do share the functions that take a value apart, so a slip in one of those is left to the tests.
+
+The tests generate recipients with any of the nine fields in any order, and send them through whole
+bounces in each encoding. Reports with jumbled lines check that nobody is lost, even in the part's
+header, and chains of bounces check that only the outermost report is read. There are also tests of
+damaged input, the JSON, good and bad files in every order, a report on 100,000 recipients and a
+bounce of 50 MB. Each file is held in memory while it's read.
