@@ -88,10 +88,11 @@ of the rules in NOTES.md.
 
 **1. Never the inner report**
 - Proved: A bounce's records come from one part, which is labeled as a report and is the first or
-  second part of the bounce. Neither it nor any part on the way down to it is a returned message, or
-  follows one in the same multipart. A returned message is a part that has one of the four types for
-  that, or a From or Received field. Whenever there's such a report, one is chosen. Its lines stop
-  at the first that begins with `--`, or is a Content-Type, From or Received field.
+  second part of the bounce, inside any wrappers. Neither it nor any part on the way down to it is a
+  returned message, or follows one in the same multipart. A returned message is a part that has one
+  of the four types for that, or a From or Received field. Whenever there's such a report, one is
+  chosen, though it may then be refused as pasted in or damaged. Its lines stop at the first that
+  begins with `--`, or is a Content-Type, From or Received field.
 - Only tested: Splitting the mail into parts, which extra/mime does. Getting the report's text from
   its part, including what's in the part's header. Noticing a pasted message that shares the
   bounce's boundary or header.
