@@ -63,6 +63,12 @@ test "a pasted message that shares the boundary isn't read as the bounce" {
   expect read(multipart("mixed", "m", [wrapped])) fails :tangled
 }
 
+test "a shared boundary is noticed when it's declared in two pieces" {
+  declaration = each(`boundary*0="a"; boundary*1="b"`, "boundary=3D\"a=\nb\"")
+  pasted = bounce("ab", [report("inner")]).replace(`boundary="ab"`, declaration)
+  expect read(bounce("ab", [returned(pasted, "text/plain")])) fails :tangled
+}
+
 test "a pasted message whose header has joined the bounce's isn't read as the bounce" {
   inner = bounce("b", [note, report("inner")])
   expect read("From: postmaster@x.org\nIt failed.\n{inner}") fails :tangled
