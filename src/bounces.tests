@@ -69,6 +69,40 @@ test "a shared boundary is noticed when it's declared in two pieces" {
   expect read(bounce("ab", [returned(pasted, "text/plain")])) fails :tangled
 }
 
+// The ways in which MIME lets a header say that the boundary is "A b".
+table Declaration | text: Str {
+  quoted          | `boundary="A b"`
+  upper_case      | `BOUNDARY="A b"`
+  spaced          | `boundary = "A b"`
+  folded          | "boundary=\"A\n b\""
+  commented       | `boundary (c) = (d) "A b"`
+  sections        | `boundary*1=" b"; boundary*0=A`
+  escaped         | "boundary*=us-ascii''%41%20b"
+}
+
+// Encodes the text as quoted-printable, with one soft line break.
+fn quoted_printable(text: Str, break_at: Int) -> Text {
+  [text[..break_at], text[break_at..]].map(piece => piece.replace("=", "=3D")).join("=\n")
+}
+
+test "a bounce that can be read alone is refused when it's pasted into one with its boundary" (
+  declaration: Declaration,
+  soft_break: u8?,
+) {
+  header = "{each("Content-Type:", "CONTENT-TYPE :")} multipart/report; {declaration.text}\n"
+  body = "\n--A b\n{report("inner")}\n--A b--\n"
+  expect addresses_in(header + body) == ["inner"]
+
+  sent = soft_break.map(at => quoted_printable(header, Int(at) % header.size)) else header
+  mail = each(
+    bounce("A b", [returned(sent + body, "text/plain")]),
+    bounce("A b", ["{note}\nContent-Type: text/html\n\nFrom: eve@x.org\n{sent}{body}"]),
+    bounce("A b", []).replace("--A b--\n", sent + body),
+    multipart("mixed", "A b", [multipart("report", "in", [returned(sent + body)])]),
+  )
+  expect read(mail.replace("\n", each("\n", "\r\n"))) fails :tangled
+}
+
 test "a pasted message whose header has joined the bounce's isn't read as the bounce" {
   inner = bounce("b", [note, report("inner")])
   expect read("From: postmaster@x.org\nIt failed.\n{inner}") fails :tangled
