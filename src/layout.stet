@@ -115,31 +115,48 @@ pub fn is_tangled(message: Part, report: Part) -> Bool {
   if message.headers.get_all("from").size > 1 { return true }
 
   boundary = message.headers.param_lossy("content-type", "boundary") else return true
-  if declares_boundary(message.body[..report.start - message.body_start], boundary) { return true }
+  ahead = message.body[..report.start - message.body_start]
+  if [ahead, as_quoted_printable(ahead)[..]].any(text => declares_boundary(text, boundary)) {
+    return true
+  }
 
   first = message.parts[0]
   is_wrapped = first.start < report.start < first.end
   is_wrapped and is_tangled(first, report)
 }
 
-const parameter_ends = ascii_set("\"; \t\r\n(")
+// What the text says if it's in quoted-printable, as a pasted message may be.
+fn as_quoted_printable(text: [u8]) -> List<u8> {
+  var decoder = mime.Decoder.new(:quoted_printable), decoded = List<u8>()
+  decoder.push(text, edit decoded)
+  decoder.end_lossy(edit decoded)
+  decoded
+}
 
-// Whether "boundary=" and this boundary are anywhere in the text, even in quoted-printable.
+// Whether the text has this boundary in a Content-Type field, however that's spelled, or has it
+// after "boundary=" anywhere, since pasting may have damaged the field.
 fn declares_boundary(text: [u8], boundary: Str) -> Bool {
   lowered = text.lower_ascii()
+  starts = lowered.find_all_bytes("content-type")
+  for at, start in starts {
+    header = mime.Headers.parse(text[start..starts.get(at + 1) else text.size])
+    if header.param_lossy("content-type", "boundary")?.trim_end() == boundary.trim_end() {
+      return true
+    }
+  }
+
   wanted = boundary.lower_ascii()
   var rest = lowered[..]
   while rest.cut_bytes("boundary") is (_, some(after)) {
     rest = after
     value = after.trim_start().strip_prefix("=") else continue
     if begins_with_value(value, wanted) { return true }
-    if value.strip_prefix("3d") is some(decoded) and begins_with_value(decoded, wanted) {
-      return true
-    }
   }
 
   false
 }
+
+const parameter_ends = ascii_set("\"; \t\r\n(")
 
 fn begins_with_value(text: [u8], value: Str) -> Bool {
   written = text.trim_start()

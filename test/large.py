@@ -46,7 +46,7 @@ assert record["explanation"] == " ".join(words)
 attachment = "\n" + ("A" * 76 + "\n") * 700_000
 assert addresses("a large returned message", bounce("b", recipient("ann"), attachment)) == ["ann"]
 
-note = "boundary=bb\n" * 1_000_000
+note = "boundary=bb\n" * 1_000_000 + "Content-Type: a/b; boundary=bb\n" * 200_000
 assert addresses("a large note", bounce("b", recipient("ann"), "", note)) == ["ann"]
 
 nested = ""
