@@ -108,6 +108,11 @@ test "a pasted message whose header has joined the bounce's isn't read as the bo
   expect read("From: postmaster@x.org\nIt failed.\n{inner}") fails :tangled
 }
 
+test "a joined header is noticed even if the bounce has no From of its own" {
+  inner = bounce("b", [note, report("inner")])
+  expect read("Subject: failure notice\nIt failed.\n{inner}") fails :tangled
+}
+
 test "a note may quote a boundary that only begins like the bounce's" {
   quoting = "{note}Content-Type: multipart/mixed; boundary=\"b-2\"\n"
   expect addresses_in(bounce("b", [quoting, report("outer")])) == ["outer"]
