@@ -113,6 +113,34 @@ test "a joined header is noticed even if the bounce has no From of its own" {
   expect read("Subject: failure notice\nIt failed.\n{inner}") fails :tangled
 }
 
+table HeaderLine | text: Str {
+  from           | "From: postmaster@x.org\n"
+  subject        | "Subject: failure notice\n"
+  received       | "Received: by x.org\n\tfor list@x.org\n"
+  prose          | "It failed, and here it is.\n"
+}
+
+test "a bounce that's pasted after a line of prose is never read, whatever fields are around it" (
+  before: List<HeaderLine>,
+  after: List<HeaderLine>,
+) {
+  lines = (before + [HeaderLine.prose] + after).map(line => line.text).join("")
+  inner = multipart("report", "b", [note, report("inner")])
+  sender = "From: MAILER-DAEMON@example.net\n"
+  mail = lines + each(sender + inner, inner.replace("\"b\"\n", "\"b\"\n{sender}"))
+  expect addresses_in(mail.replace("\n", each("\n", "\r\n"))).is_empty()
+}
+
+test "a bounce's own header may have an unindented line after its From or its Content-Type" {
+  own = bounce("b", [note, report("outer")])
+  subject = "Subject: failure\nnotice\n"
+  mail = each(
+    own.replace("net\nContent-Type: multi", "net\n{subject}Content-Type: multi"),
+    multipart("report", "b", [report("outer")]).replace("\"b\"\n", "\"b\"\n{subject}From: a\n"),
+  )
+  expect addresses_in(mail) == ["outer"]
+}
+
 test "a note may quote a boundary that only begins like the bounce's" {
   quoting = "{note}Content-Type: multipart/mixed; boundary=\"b-2\"\n"
   expect addresses_in(bounce("b", [quoting, report("outer")])) == ["outer"]
