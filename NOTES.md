@@ -32,8 +32,9 @@
 - A recipient who's listed twice gets two records.
 - A part counts as the returned message if its type says so, or if it has a From or Received field.
 - A nested bounce is read only if it's the first part of a multipart/mixed or multipart/signed.
-- A report is refused if the message has two From fields, or if text ahead of the report declares
-  the bounce's own boundary again. Either is a sign of a message that was pasted in.
+- A report is refused if the message's header has two From fields, or has a line that isn't a field
+  ahead of both its From and its Content-Type, or if text ahead of the report declares the bounce's
+  own boundary again. Each is a sign of a message that was pasted in.
 - If the report part's header has any of RFC 3464's fields, the report is taken to begin there.
 - A report ends early at a line that begins with `--`, or at a Content-Type, From or Received field.
 - If a file ends inside its report, an unfinished last line is dropped.

@@ -112,7 +112,7 @@ pub fn own_report(message: Part) -> read Part? {
 // ahead of it and the two have run together. Either the second's header has joined the first's, or
 // it uses the same boundary, so that its parts are read as the first's.
 pub fn is_tangled(message: Part, report: Part) -> Bool {
-  if message.headers.get_all("from").size > 1 { return true }
+  if may_be_two_headers(message.headers) { return true }
 
   boundary = message.headers.param_lossy("content-type", "boundary") else return true
   ahead = message.body[..report.start - message.body_start]
@@ -123,6 +123,23 @@ pub fn is_tangled(message: Part, report: Part) -> Bool {
   first = message.parts[0]
   is_wrapped = first.start < report.start < first.end
   is_wrapped and is_tangled(first, report)
+}
+
+// Two headers that have run together have two From fields. If the first has none, the text between
+// them comes ahead of both the From and the Content-Type, and is parsed as the rest of a field.
+fn may_be_two_headers(header: mime.Headers) -> Bool {
+  if header.get_all("from").size > 1 { return true }
+
+  for field in header.fields() {
+    if field.name.lower_ascii() is "from" | "content-type" { return false }
+
+    further_lines = field.raw.lines()[1..]
+    if further_lines.any(line => not line.starts_with(" ") and not line.starts_with("\t")) {
+      return true
+    }
+  }
+
+  false
 }
 
 // What the text says if it's in quoted-printable, as a pasted message may be.
