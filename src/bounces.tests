@@ -48,6 +48,13 @@ test "a file that's cut short is a problem only if it ends in the report" {
   expect read(nested.cut_text("inner").0).problems.is_empty()
 }
 
+test "a report that was cut short and then wrapped by a gateway is a problem" {
+  whole = multipart("report", "b", [note, report("ann@x.org")])
+  found = read(multipart("mixed", "m", [whole.cut_text("rg\nAction").0, note]))
+  expect found.recipients.is_empty()
+  expect found.problems == [:no_recipients, :cut_short]
+}
+
 fn addresses_in(mail: Str) -> List<Text> {
   found = read(mail) catch _ { return [] }
   found.recipients.map(recipient => recipient.address)
