@@ -55,6 +55,29 @@ test "a report that was cut short and then wrapped by a gateway is a problem" {
   expect found.problems == [:no_recipients, :cut_short]
 }
 
+test "wherever a bounce is cut, inside any wrappers, its records are whole or there's a problem" (
+  first: Entry,
+  second: Entry,
+  position: u16,
+) {
+  listed = [first, second].map(entry => Entry { ..entry, is_folded: false })
+  whole = multipart("report", "b", [note, "{report_type}\n{text_of(listed, between: "\n")}"])
+  var mail = copy whole[..Int(position) % whole.size]
+  for depth in 0..each(0..3) {
+    mail = multipart(each("mixed", "signed"), "m{depth}", [mail, note])
+  }
+
+  found = read(mail.replace("\n", each("\n", "\r\n"))) catch _ { return }
+  expect found.recipients == records_of(listed) or not found.problems.is_empty()
+  expect found.recipients.all(recipient => recipient.address.ends_with(".org"))
+}
+
+test "a whole report has no problem inside wrappers, even if they're never closed" {
+  signed = multipart("signed", "s", [multipart("report", "b", [note, report("outer")])])
+  mail = multipart("mixed", "m", [signed.trim_suffix(each("", "\n", "\n--s--\n"))])
+  expect read(mail.trim_suffix(each("", "\n--m--\n"))).problems.is_empty()
+}
+
 fn addresses_in(mail: Str) -> List<Text> {
   found = read(mail) catch _ { return [] }
   found.recipients.map(recipient => recipient.address)
