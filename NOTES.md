@@ -37,7 +37,8 @@
   own boundary again. Each is a sign of a message that was pasted in.
 - If the report part's header has any of RFC 3464's fields, the report is taken to begin there.
 - A report ends early at a line that begins with `--`, or at a Content-Type, From or Received field.
-- If a file ends inside its report, an unfinished last line is dropped.
+- A report is cut short unless its bounce's own boundary follows it. A wrapper's doesn't count. An
+  unfinished last line is then dropped.
 - If a file with a report seems to hold a second message, the first one's records are written, and
   the exit code is 1.
 - With several files, the exit code is the highest that any of them earns.

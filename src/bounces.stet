@@ -21,7 +21,10 @@ pub fn read(mail: [u8]) -> Report {
   claim if succeeds {
     layout.own_report(whole) is some(own)
       and not layout.is_tangled(whole, own)
-      and is_reading_of(result, reports.parse(report_text(mail, own), own.end == mail.size))
+      and is_reading_of(
+        result,
+        reports.parse(report_text(mail, own), layout.is_cut_short(whole, own)),
+      )
   }
 
   // The parser's complaints are about the whole mail, and most are about the returned message,
@@ -34,7 +37,7 @@ pub fn read(mail: [u8]) -> Report {
   part = layout.own_report(message) else fail Unreadable.no_report
   if layout.is_tangled(message, part) { fail Unreadable.tangled }
 
-  var report = reports.parse(report_text(mail, part), is_cut_short: part.end == mail.size)
+  var report = reports.parse(report_text(mail, part), layout.is_cut_short(message, part))
   if may_hold_more_mail(mail, message) { report.problems.push(:more_mail) }
   report
 }

@@ -108,6 +108,19 @@ pub fn own_report(message: Part) -> read Part? {
   if kind(second) == :report and not is_returned(second) { second } else { none }
 }
 
+// Whether the message's own report is inside its first part.
+fn is_wrapped(message: Part, report: Part) -> Bool {
+  first = message.parts[0]
+  first.start < report.start < first.end
+}
+
+// Whether the bounce ends with no boundary after its report. A wrapper's boundary doesn't count,
+// since a gateway may have wrapped a bounce that was already cut short.
+pub fn is_cut_short(message: Part, report: Part) -> Bool {
+  report.end == message.end
+    or (is_wrapped(message, report) and is_cut_short(message.parts[0], report))
+}
+
 // Whether the report may only seem to be the message's own, because another message was pasted in
 // ahead of it and the two have run together. Either the second's header has joined the first's, or
 // it uses the same boundary, so that its parts are read as the first's.
@@ -120,9 +133,7 @@ pub fn is_tangled(message: Part, report: Part) -> Bool {
     return true
   }
 
-  first = message.parts[0]
-  is_wrapped = first.start < report.start < first.end
-  is_wrapped and is_tangled(first, report)
+  is_wrapped(message, report) and is_tangled(message.parts[0], report)
 }
 
 // Two headers that have run together have two From fields. If the first has none, the text between

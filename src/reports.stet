@@ -33,7 +33,7 @@ pub table Problem  | message: Str {
 
 pub data Report { summary: Summary, recipients: List<Recipient>, problems: List<Problem> }
 
-// `is_cut_short` means that the file ended before the report's part did.
+// `is_cut_short` means that the bounce ended before the report's part did.
 pub fn parse(text: Str, is_cut_short: Bool = false) -> Report {
   spec source = syntax.report_lines(text, is_cut_short)
   spec blocks = fields.blocks(source)

@@ -74,7 +74,7 @@ pub spec fn ends_report(line: [u8]) -> Bool {
         or name_on(line) == "received"))
 }
 
-// The lines of the report in this text. An unfinished last line is left out if the file ends there.
+// The lines of the report in this text. An unfinished last line is left out if it's cut short.
 pub spec fn report_lines(text: Str, is_cut_short: Bool) -> [Str] {
   all = text.lines()
   is_unfinished = is_cut_short and not text.ends_with("\n") and all.size > 0
