@@ -243,6 +243,12 @@ test "only a file's first message is read, and that's a problem" {
   expect found.problems == [:more_mail]
 }
 
+test "a second report isn't read, and that's a problem" {
+  found = read(bounce("b", [note, report("ann"), report("bob")]))
+  expect found.recipients.map(recipient => recipient.address) == ["ann"]
+  expect found.problems.size == 1
+}
+
 const report_type = "Content-Type: message/delivery-status\n"
 
 // A bounce with this text straight after its report's Content-Type.
