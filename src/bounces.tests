@@ -249,6 +249,34 @@ test "a second report isn't read, and that's a problem" {
   expect found.problems.size == 1
 }
 
+// What may follow a bounce's own report, and whether it has a report outside any returned message.
+table Sequel      | text: Str                            | has_report: Bool {
+  footer          | note                                 | false
+  report          | report("other")                      | true
+  global_report   | report("other").replace("message/", "message/global-") | true
+  second_bounce   | multipart("report", "c", [note, report("other")]) | true
+  related         | multipart("related", "c", [note, note, report("other")]) | true
+  returned_bounce | returned(bounce("c", [note, report("inner")])) | false
+  pasted_bounce   | bounce("c", [note, report("inner")]) | false
+}
+
+test "there's a problem exactly when a report that isn't in a returned message goes unread" (
+  in_bounce: List<Sequel>,
+  in_wrapper: List<Sequel>?,
+) {
+  parts = [note, report("outer")] + in_bounce.map(sequel => copy sequel.text)
+  var mail = multipart("report", "b", parts)
+  if in_wrapper is some(sequels) {
+    mail = multipart("mixed", "m", [mail] + sequels.map(sequel => copy sequel.text))
+  }
+
+  found = read(mail)
+  expect found.recipients.map(recipient => recipient.address) == ["outer"]
+
+  is_one_unread = (in_bounce + (in_wrapper else [])).any(sequel => sequel.has_report)
+  expect found.problems.size == if is_one_unread { 1 } else { 0 }
+}
+
 const report_type = "Content-Type: message/delivery-status\n"
 
 // A bounce with this text straight after its report's Content-Type.
