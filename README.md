@@ -74,7 +74,7 @@ Problems go to standard error with the file's name, and the other files are stil
 - Bounces that are only prose, such as qmail's, and read receipts and abuse reports.
 - A bounce that's forwarded as an attachment, since it looks like a returned message.
 - A report that isn't the first or second part, or whose MIME boundary is missing.
-- A second report in the same bounce. It's taken for the returned message, and skipped in silence.
+- A second report in the same bounce. It may be a returned message, so it's skipped, with exit code 1.
 - Mailbox (mbox) files. Only the first message is read, so save each bounce in its own file.
 - Extension fields, such as X-Postfix-Queue-ID.
 - Decoding of values. Dates, `=?…?=` words and `+2B` or `\x{…}` escapes are left as written, and

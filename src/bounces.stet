@@ -38,6 +38,7 @@ pub fn read(mail: [u8]) -> Report {
   if layout.is_tangled(message, part) { fail Unreadable.tangled }
 
   var report = reports.parse(report_text(mail, part), layout.is_cut_short(message, part))
+  if layout.report_count(message) > 1 { report.problems.push(:more_reports) }
   if may_hold_more_mail(mail, message) { report.problems.push(:more_mail) }
   report
 }

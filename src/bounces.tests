@@ -246,7 +246,7 @@ test "only a file's first message is read, and that's a problem" {
 test "a second report isn't read, and that's a problem" {
   found = read(bounce("b", [note, report("ann"), report("bob")]))
   expect found.recipients.map(recipient => recipient.address) == ["ann"]
-  expect found.problems.size == 1
+  expect found.problems == [:more_reports]
 }
 
 // What may follow a bounce's own report, and whether it has a report outside any returned message.
@@ -274,7 +274,8 @@ test "there's a problem exactly when a report that isn't in a returned message g
   expect found.recipients.map(recipient => recipient.address) == ["outer"]
 
   is_one_unread = (in_bounce + (in_wrapper else [])).any(sequel => sequel.has_report)
-  expect found.problems.size == if is_one_unread { 1 } else { 0 }
+  problems: List<reports.Problem> = if is_one_unread { [:more_reports] } else { [] }
+  expect found.problems == problems
 }
 
 const report_type = "Content-Type: message/delivery-status\n"

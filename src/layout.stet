@@ -108,6 +108,13 @@ pub fn own_report(message: Part) -> read Part? {
   if kind(second) == :report and not is_returned(second) { second } else { none }
 }
 
+// Counts the reports anywhere in the message, except in a returned message.
+pub fn report_count(message: Part) -> Int {
+  message.parts.sum(part => {
+    if is_returned(part) { 0 } else if kind(part) == :report { 1 } else { report_count(part) }
+  })
+}
+
 // Whether the message's own report is inside its first part.
 fn is_wrapped(message: Part, report: Part) -> Bool {
   first = message.parts[0]

@@ -28,6 +28,7 @@ pub table Problem  | message: Str {
   stray_text       | "the report has text that's in no field, which was skipped"
   runs_on          | "the report runs on into another part, and was read only that far"
   cut_short        | "the message ends inside its report, so recipients may be missing"
+  more_reports     | "the message has another report, which may be a returned one and wasn't read"
   more_mail        | "the file may hold more than one message, and only the first was read"
 }
 
