@@ -309,6 +309,14 @@ test "a recipient in the part's header isn't lost, whichever address they have" 
   expect addresses_in(with_report_text(text)) == ["ann", "bob"]
 }
 
+test "a recipient whose lines are all indented isn't lost in silence" {
+  ann = " Final-Recipient: rfc822; ann\n Action: failed\n"
+  bob = "\nFinal-Recipient: rfc822; bob\nAction: failed\nStatus: 5.1.1\n"
+  found = read(with_report_text(each(ann + bob, "{bob} \n{ann}")))
+  expect found.recipients.map(recipient => recipient.address) == ["bob"]
+  expect found.problems.size == 1
+}
+
 test "an unindented line in the part's header doesn't cut a recipient in two" {
   text = "Final-Recipient: rfc822; ann\nAction: failed\nDiagnostic-Code: smtp; try\n451 later\n"
     + "Will-Retry-Until: Friday\nat noon\n"
