@@ -29,6 +29,8 @@
 - One Original-Recipient and one Final-Recipient in a block are one person, unless Action is repeated
   and one comes before the second address. Then the Final-Recipient gets a record with just their
   address, as `unknown`, and the exit code is 1.
+- An indented line is always a fold. If any field but a Diagnostic-Code has `Final-Recipient:` or
+  `Original-Recipient:` inside it, that recipient gets no record, and the exit code is 1.
 - A recipient who's listed twice gets two records.
 - A part counts as the returned message if its type says so, or if it has a From or Received field.
 - A nested bounce is read only if it's the first part of a multipart/mixed or multipart/signed.

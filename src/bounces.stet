@@ -2,6 +2,7 @@
 import extra/mime { Part }
 import ./fields
 import ./layout
+import ./recipients
 import ./reports { Report }
 
 pub table Unreadable | message: Str {
@@ -60,9 +61,11 @@ fn may_hold_more_mail(mail: [u8], message: Part) -> Bool {
 fn report_text(mail: [u8], part: Part) -> Text {
   body = part.decoded_body_strict() catch _ { fail Unreadable.bad_encoding }
   header = mail[part.start..part.body_start]
-  if not header.utf8_lossy().lines().any(line => reports.begins_report_field(line)) {
-    return body.utf8_lossy()
-  }
+  has_report_text = header.utf8_lossy().lines().any(line => {
+    reports.begins_report_field(line) or recipients.has_address_label(line)
+  })
+
+  if not has_report_text { return body.utf8_lossy() }
 
   // Base64 never looks like a field, so only quoted-printable can have been read as a header.
   is_encoded = part.headers.transfer_encoding() == :quoted_printable

@@ -314,7 +314,7 @@ test "a recipient whose lines are all indented isn't lost in silence" {
   bob = "\nFinal-Recipient: rfc822; bob\nAction: failed\nStatus: 5.1.1\n"
   found = read(with_report_text(each(ann + bob, "{bob} \n{ann}")))
   expect found.recipients.map(recipient => recipient.address) == ["bob"]
-  expect found.problems.size == 1
+  expect found.problems == [:hidden_recipient]
 }
 
 test "an unindented line in the part's header doesn't cut a recipient in two" {

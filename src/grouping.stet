@@ -148,7 +148,7 @@ pub spec fn has_both_addresses(fields: [Field]) -> Bool {
 pub spec fn is_readable(block: [Field]) -> Bool {
   opaque
   fields = block.filter(field => is_about_recipient(field))
-  (every field in block { field.name != "" })
+  (every field in block { field.name != "" and not recipients.hides_recipient(field) })
     and (every group in groups_in(block) { has_address(group) })
     and not (is_unclear(fields) and has_both_addresses(fields))
 }

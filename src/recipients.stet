@@ -44,6 +44,22 @@ pub fn is_recipient_field(field: Field) -> Bool {
   field_names.has(field.name)
 }
 
+// Whether "Final-Recipient:" or "Original-Recipient:" is anywhere in the text.
+pub fn has_address_label(text: Str) -> Bool {
+  (labeled, some(_)) = text.cut_last(':') else return false
+  labeled.split(':').any(piece => {
+    name = piece.trim_end().bytes
+    name.ends_with_no_case_ascii("final-recipient")
+      or name.ends_with_no_case_ascii("original-recipient")
+  })
+}
+
+// Whether a recipient may have been read as part of this field's value, as an indented one is. A
+// server's explanation may say anything, and it's in the output to be seen.
+pub fn hides_recipient(field: Field) -> Bool {
+  field.name != "diagnostic-code" and has_address_label(field.value)
+}
+
 // The value of the first field with this name, unless that's empty.
 spec fn given(block: [Field], name: Str) -> Text? {
   at = try block.find_where(field => field.name == name)

@@ -25,6 +25,7 @@ pub table Problem  | message: Str {
   no_recipients    | "the report names no recipient"
   no_address       | "the report has a recipient's fields with no address, which were skipped"
   unclear_original | "an Original-Recipient was skipped, and may be someone who has no record"
+  hidden_recipient | "the report has a recipient inside another field, who was skipped"
   stray_text       | "the report has text that's in no field, which was skipped"
   runs_on          | "the report runs on into another part, and was read only that far"
   cut_short        | "the message ends inside its report, so recipients may be missing"
@@ -167,6 +168,9 @@ fn Report.add_block(edit self, block: [Field]) {
   claim @problems.is_empty() == ((old @problems).is_empty() and is_readable(block))
 
   if block.any(field => field.name.is_empty()) { @problems.push_unique(:stray_text) }
+  if block.any(field => recipients.hides_recipient(field)) {
+    @problems.push_unique(:hidden_recipient)
+  }
 
   known = block.filter(field => recipients.is_recipient_field(field))
 

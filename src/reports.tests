@@ -40,6 +40,12 @@ test "a folded explanation stays with its recipient" {
   expect report.recipients[0].explanation
     == "451 said Final-Recipient: rfc822; eve@x.org Action: failed"
   expect report.recipients[1].explanation is none
+  expect report.problems.is_empty()
+}
+
+test "an address that only resembles a field's name isn't a hidden recipient" {
+  report = parse("Final-Recipient: rfc822; final-recipient@x.org\nX-Note: see: final-recipient\n")
+  expect report.problems.is_empty()
 }
 
 test "fields with no address aren't given to a neighbor" {
