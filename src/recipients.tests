@@ -42,6 +42,11 @@ test "an Internet address loses its brackets and comments, and keeps its case" {
   expect recipient_in("Final-Recipient: {written}")?.address == "Ann@x.org"
 }
 
+test "an address comes out usable when it's folded, or its type is unusual" {
+  written = each("rfc822; ann@\n x.org", "rfc822 (a; b); ann@x.org", "rfc/822; ann@x.org")
+  expect recipient_in("Final-Recipient: {written}")?.address == "ann@x.org"
+}
+
 test "another type of address is left alone" {
   expect recipient_in("Final-Recipient: x400; /S=Lee(a)/")?.address == "/S=Lee(a)/"
 }
