@@ -47,6 +47,52 @@ test "an address comes out usable when it's folded, or its type is unusual" {
   expect recipient_in("Final-Recipient: {written}")?.address == "ann@x.org"
 }
 
+// What RFC 822 allows between any two tokens.
+table Filler | text: Str {
+  space      | " "
+  fold       | "\n\t"
+  comment    | "(home)"
+  tricky     | `(a; (b@c. ") \); d)`
+}
+
+// Writes the tokens, with each filler ahead of the token that it picks.
+fn spaced_out(tokens: [Str], fillers: [(u8, Filler)]) -> Text {
+  var pieces = tokens.map(token => copy token)
+  for (at, filler) in fillers { pieces[Int(at) % tokens.size].insert(0, filler.text) }
+  pieces.join("")
+}
+
+test "folds and comments between an address's tokens don't change it" (
+  fillers: List<(u8, Filler)>,
+) {
+  first_word = each("ann", `"ann . (a); \" @ b"`)
+  (open, close) = each(("", ""), ("<", ">"))
+  tokens = ["rfc822", ";", open, first_word, ".", "lee", "@", "x", ".", "org", close, ""]
+  written = spaced_out(tokens, fillers)
+  recipient = recipient_in("Final-Recipient:{written}\nOriginal-Recipient:{written}")
+  expect recipient?.address == "{first_word}.lee@x.org"
+  expect recipient?.original_address == "{first_word}.lee@x.org"
+  expect recipient?.address_type == "rfc822"
+}
+
+test "a type may have any of an atom's characters, and any folds and comments around it" (
+  fillers: List<(u8, Filler)>,
+) {
+  type_name = "x-a{each("!#$%&'*+-/=?^_`\{|}~".char_list())}b"
+  start = spaced_out([type_name[..], ";"], fillers)
+  recipient = recipient_in(
+    "Final-Recipient:{start} ann\nRemote-MTA:{start} mx\nDiagnostic-Code:{start} no; (a)"
+  )
+  expect recipient?.address == "ann" and recipient?.address_type == type_name
+  expect recipient?.remote_mta == "mx"
+  expect recipient?.explanation == "no; (a)" and recipient?.explanation_type == type_name
+}
+
+test "text that isn't one address keeps its spaces" {
+  written = each("ann lee@x.org", "J. Lee <ann@x.org>", "|/bin/deliver .forward -v")
+  expect recipient_in("Final-Recipient: rfc822; {written}")?.address == written
+}
+
 test "another type of address is left alone" {
   expect recipient_in("Final-Recipient: x400; /S=Lee(a)/")?.address == "/S=Lee(a)/"
 }
