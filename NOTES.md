@@ -22,7 +22,8 @@
 - `Action: failed` is `unknown` if the recipient also has a Will-Retry-Until or a 2.x.x status.
 - Each fold, with its indentation, becomes one space. A line of only spaces is part of a fold.
 - Comments are dropped from actions, status codes, server names and Internet addresses, and so are
-  angle brackets around an address. Explanations and dates keep theirs. An address keeps its case.
+  angle brackets around an address, and spaces or folds beside its dots and its @. Explanations and
+  dates keep theirs. An address keeps its case.
 - Recipients with no blank line between them are separated only if each has their address first, an
   action and no field twice. Otherwise each gets a record with just their address, as `unknown`.
   If there are Final-Recipients among them, any Original-Recipient is skipped, and the exit code is 1.

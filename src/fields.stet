@@ -11,8 +11,13 @@ pub type Block = List<Field>
 const name_characters =
   ascii_set_where(c => c is 'a'..='z' | 'A'..='Z' | '0'..='9' | '-' | '_' | '.')
 
-// Returns whether the text could name a field, or a value's type such as "rfc822".
-pub fn is_name(text: Str) -> Bool {
+// RFC 822's atom, and the dot that's in types such as "X.400".
+const atom_characters = ascii_set_where(c => c is '!'..='~' and not `()<>@,;:\"[]`.has(c))
+
+fn is_atom(text: Str) -> Bool { text.bytes.skip(0, atom_characters) == text.size }
+
+// Returns whether the text could name a field.
+fn is_name(text: Str) -> Bool {
   not text.is_empty() and text[0].is_letter() and text.bytes.skip(0, name_characters) == text.size
 }
 
@@ -86,10 +91,31 @@ pub data Typed { type_name: Text?, text: Text }
 
 // Some servers leave the type out, so a semicolon counts only if it follows a single word.
 pub fn typed(value: Str) -> Typed {
-  (before, after) = value.cut(';')
-  type_name = without_comments(before).lower_ascii()
-  if after is some(text) and is_name(type_name) { return Typed { type_name, text: text.trim() } }
+  if find_semicolon(value) is some(at) {
+    type_name = without_comments(value[..at]).lower_ascii()
+    is_word = not type_name.is_empty() and type_name[0].is_letter() and is_atom(type_name)
+    if is_word { return Typed { type_name, text: value[at + 1..].trim() } }
+  }
+
   Typed { type_name: none, text: value }
+}
+
+// Finds the first semicolon that isn't in a comment.
+fn find_semicolon(value: Str) -> Int? {
+  var depth = 0, is_escaped = false
+  for at, c in value.bytes {
+    match c {
+      _ if is_escaped => {}
+      '(' => depth += 1
+      ')' if depth > 0 => depth -= 1
+      ';' if depth == 0 => return at
+      else => {}
+    }
+
+    is_escaped = c == '\\' and not is_escaped
+  }
+
+  none
 }
 
 // Returns the server that a field such as Remote-MTA names.

@@ -153,7 +153,7 @@ fn address_in(block: [Field], name: Str) -> Typed? { parse_address(try value_of(
 pub fn parse_address(value: Str) -> Typed? {
   var address = fields.typed(value)
   if (address.type_name else "rfc822") is "rfc822" | "utf-8" {
-    address.text = bare_address(address.text)
+    address.text = without_gaps(bare_address(address.text))
   }
 
   if address.text.is_empty() { none } else { address }
@@ -167,4 +167,26 @@ fn bare_address(written: Str) -> Text {
   }
 
   address
+}
+
+// Removes the spaces that folds and comments leave around an address's dots and its @. Text that
+// has a space anywhere else, outside quotes, isn't one address, and is left as it is.
+fn without_gaps(address: Str) -> Text {
+  var kept = "", is_after_gap = false, is_quoted = false, is_escaped = false
+  for c in address.chars {
+    if c is ' ' | '\t' and not is_quoted {
+      is_after_gap = true
+      continue
+    }
+
+    is_at_joint = c is '.' | '@' or kept.ends_with(".") or kept.ends_with("@")
+    if is_after_gap and not is_at_joint { return address }
+
+    if c == '"' and not is_escaped { is_quoted = not is_quoted }
+    is_escaped = c == '\\' and not is_escaped
+    is_after_gap = false
+    kept.push_char(c)
+  }
+
+  kept
 }
