@@ -80,6 +80,11 @@ test "an explanation whose lines aren't indented comes out whole, with a warning
   expect report.recipients[0].warnings == [:unindented_line]
 }
 
+test "an extension field with a slash in its name isn't joined to the field above" {
+  report = parse(ann.replace("Action", "X-Queue/Id: 1\nAction"))
+  expect report.outcomes() == ["ann@x.org delayed"]
+}
+
 test "text after an empty line belongs to nobody" {
   report = parse("{bob}Diagnostic-Code: smtp; 550 no\n\n such user\n{ann}")
   expect report.recipients.map(recipient => recipient.explanation else "none") == ["550 no", "none"]
