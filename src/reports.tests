@@ -74,6 +74,7 @@ test "half a line isn't read" {
 
 test "an explanation whose lines aren't indented comes out whole, with a warning" {
   lines = "550-5.1.1 No such user. See\nhttps://x.org/help\n550 5.1.1 <bob@x.org>: rejected"
+    + "\nmail/bob: missing\nx-ray@x.org: away"
   report = parse("{bob}Diagnostic-Code: smtp; {lines}\n\n{ann}")
   expect report.outcomes() == ["bob@x.org failed", "ann@x.org delayed"]
   expect report.recipients[0].explanation == lines.replace("\n", " ")
@@ -83,6 +84,21 @@ test "an explanation whose lines aren't indented comes out whole, with a warning
 test "an extension field with a slash in its name isn't joined to the field above" {
   report = parse(ann.replace("Action", "X-Queue/Id: 1\nAction"))
   expect report.outcomes() == ["ann@x.org delayed"]
+}
+
+test "an extension field changes nothing, wherever it is and whatever it's called" (
+  entry: Entry,
+  position: u8,
+  pick: u8,
+) {
+  characters = "!#$%&'*+-/=?^_`\{|}~09az".char_list()
+  name = "{each("X-", "x-")}{characters[Int(pick) % characters.size]}"
+  var lines = Entry { ..entry, is_folded: false }.text(0).lines().map(line => copy line)
+  lines.insert(Int(position) % (lines.size + 1), name + each(": 1", ":", "://a", ":\n\tAction: a"))
+
+  report = parse(lines.join("\n"))
+  expect report.recipients == records_of([entry])
+  expect report.problems.is_empty()
 }
 
 test "text after an empty line belongs to nobody" {
