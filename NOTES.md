@@ -21,6 +21,8 @@
 ## Other rules
 - `Action: failed` is `unknown` if the recipient also has a Will-Retry-Until or a 2.x.x status.
 - Each fold, with its indentation, becomes one space. A line of only spaces is part of a fold.
+- A line begins a field if it has a name and a colon, and isn't a URL. A name has only letters, digits
+  and `-_.`, unless it begins with `X-`. So an unindented `Reason: spam` isn't part of an explanation.
 - Comments are dropped from actions, status codes, server names and Internet addresses, and so are
   angle brackets around an address, and spaces or folds beside its dots and its @. Explanations and
   dates keep theirs. An address keeps its case.

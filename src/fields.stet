@@ -16,7 +16,12 @@ const atom_characters = ascii_set_where(c => c is '!'..='~' and not `()<>@,;:\"[
 
 fn is_atom(text: Str) -> Bool { text.bytes.skip(0, atom_characters) == text.size }
 
-// Returns whether the text could name a field.
+// An extension field's name may be any atom after its "X-" (RFC 3464, section 2.4).
+fn is_extension_name(text: Str) -> Bool {
+  (text.starts_with("X-") or text.starts_with("x-")) and is_atom(text)
+}
+
+// Other names have to be plainer, so that an unindented line of prose isn't taken for a field.
 fn is_name(text: Str) -> Bool {
   not text.is_empty() and text[0].is_letter() and text.bytes.skip(0, name_characters) == text.size
 }
@@ -32,7 +37,7 @@ pub fn field_on(line: Str) -> Field? {
   (before, some(value)) = line.cut(':') else return none
   name = before.trim_end()
   is_link = value.starts_with("//")  // Servers' explanations often have a line that's a URL.
-  if not is_name(name) or is_link { return none }
+  if not is_extension_name(name) and (not is_name(name) or is_link) { return none }
   Field { name: name.lower_ascii(), value: value.trim() }
 }
 

@@ -4,10 +4,19 @@ import ./fields { Block, Field }
 
 const spaces = ascii_set(" \t\n\r\u{c}")
 
+spec fn names_extension(name: [u8]) -> Bool {
+  (name.starts_with("X-") or name.starts_with("x-")) and every c in name {
+    c is '!'..='~'
+      and c is not '(' | ')' | '<' | '>' | '@' | ',' | ';' | ':' | '\\' | '"' | '[' | ']'
+  }
+}
+
 // Whether the line begins with a name and a colon, and isn't a URL.
 pub spec fn begins_field(line: [u8]) -> Bool {
   (before, some(after)) = line.cut(':') else return false
   name = before.trim_end_chars(spaces)
+  if names_extension(name) { return true }
+
   name.size > 0
     and name[0] is 'a'..='z' | 'A'..='Z'
     and (every c in name { c is 'a'..='z' | 'A'..='Z' | '0'..='9' | '-' | '_' | '.' })
