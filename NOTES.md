@@ -6,9 +6,21 @@
   record's `status_class` is `temporary`, so that a list can choose to keep that person.
 - **Is a report the bounce's own if it's nested, but isn't marked as part of a returned message?**
   Where that can't be told, it isn't read. A missed bounce costs less than a dropped subscriber.
+- **Should any unindented line ahead of the Content-Type get a bounce refused?** After the From it
+  doesn't, since that looks like a badly wrapped Subject. But it's also how a bounce looks if it's
+  pasted with no From of its own and no blank line, and that inner report is read, against rule 1.
 - **Whose is a field that lies between two recipients with no blank line?** If the block reads
   clearly with each address first, it's read that way, and the records have a `run_together` warning.
-  A server that orders each recipient's fields differently could be misread, and nothing would show it.
+  A server that orders each recipient's fields differently could be misread, with no other sign. If a
+  delayed recipient's last field is their Original-Recipient, it becomes the `original_address` of the
+  next, who may be `failed`. So don't drop anyone on a `run_together` record. The alternative is to
+  make all such records `unknown`, even those in the RFC's own order.
+- **Should an address that isn't a plain one be repaired, or have a warning?** `Ann <ann@x.org>` and
+  `@relay:ann@x.org` come out as they're written, and bytes that aren't UTF-8 become U+FFFD. There's
+  no warning, and a list won't match them to anyone.
+- **Should a bounce with no closing boundary be a problem?** It isn't, if its report is whole, since
+  returned messages are often cut short. So if a second bounce follows in the same file, with no
+  mailbox "From " lines, it may be taken for more of the returned message, with exit code 0.
 
 ## Rules that must always hold
 1. A report inside the returned message is never taken for the bounce's own, even if the bounce

@@ -61,6 +61,7 @@ Every key is always there, and is null if the report doesn't give it.
 | 1 | A message had no report of its own, or some of it couldn't be read. |
 | 2 | A file couldn't be read, or the command line was wrong. |
 | 3 | The output couldn't be written. |
+| 141 | The output's reader went away, as `head` does. |
 
 Problems go to standard error with the file's name, and the other files are still read.
 
@@ -76,6 +77,7 @@ Problems go to standard error with the file's name, and the other files are stil
 - A report that isn't the first or second part, or whose MIME boundary is missing.
 - A second report in the same bounce. It may be a returned message, so it's skipped, with exit code 1.
 - Mailbox (mbox) files. Only the first message is read, so save each bounce in its own file.
+- Names and source routes in an address, as in `Ann <ann@x.org>`, which are left as written.
 - Extension fields, such as X-Postfix-Queue-ID.
 - Decoding of values. Dates, `=?…?=` words and `+2B` or `\x{…}` escapes are left as written, and
   bytes that aren't UTF-8 become U+FFFD.
@@ -95,14 +97,16 @@ of the rules in NOTES.md.
   begins with `--`, or is a Content-Type, From or Received field.
 - Only tested: Splitting the mail into parts, which extra/mime does. Getting the report's text from
   its part, including what's in the part's header. Noticing a pasted message that shares the
-  bounce's boundary or header.
+  bounce's boundary or header. That goes by the signs in NOTES.md, so a pasted bounce that has lost
+  its From field, or whose boundary parameter is garbled, can still be taken for the outer one.
 
 **2. Delayed is never failed**
 - Proved: A record is `failed` only if the report's text has a block with that address, in which
   there's an Action, every Action says "failed", and there's no Will-Retry-Until. If the block
   repeats Final-Recipient or Original-Recipient, that's true of the recipient's own stretch of it. A
   recipient whose Actions all say "delayed" is `delayed`, whatever the status code, unless their
-  fields can't be told from a neighbor's.
+  fields can't be told from a neighbor's. This is about `address`: in a `run_together` record,
+  `original_address` may be a neighbor's.
 - Only tested: Removing comments from an Action. Telling `delivered`, `relayed`, `expanded` and
   `unknown` apart.
 
@@ -121,17 +125,19 @@ of the rules in NOTES.md.
 **5. Nothing is lost in silence**
 - Proved: If a report has no problem, each address in its Final-Recipient and Original-Recipient
   fields is in a record. Its text has a problem exactly when it's cut short, runs on into another
-  part, names nobody, has text in no field or a recipient with no address, or has an
-  Original-Recipient that was skipped.
+  part, names nobody, has text in no field or a recipient with no address, has an Original-Recipient
+  that was skipped, or has a field in which another recipient was noticed.
 - Only tested: Which message a problem gets, printing it, the exit code, and going on to the next
-  file. Noticing that a file is cut short, or holds a second message.
+  file. Noticing a recipient inside another field, a bounce that's cut short, a second report or a
+  second message.
 
 Rules 2 to 5 are proved from the report's decoded text to its records. The terms that the claims use
 are in src/syntax.stet, src/grouping.stet and src/layout.stet, apart from the code that they judge.
 They do share the functions that take a value apart, so a slip in one of those is left to the tests.
+So is the rule that a good bounce is never refused.
 
 The tests generate recipients with any of the nine fields in any order, and send them through whole
 bounces in each encoding. Reports with jumbled lines check that nobody is lost, even in the part's
 header, and chains of bounces check that only the outermost report is read. There are also tests of
-damaged input, the JSON, good and bad files in every order, a report on 100,000 recipients and a
-bounce of 50 MB. Each file is held in memory while it's read.
+damaged input, bounces cut at any place, folds and comments in an address, the JSON, good and bad
+files in every order, a report on 100,000 recipients and a bounce of 50 MB. Each file is held in memory while it's read.
