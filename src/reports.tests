@@ -114,6 +114,49 @@ test "recipients with no blank line between them are separated" {
   expect report.recipients.all(recipient => recipient.warnings == [:run_together])
 }
 
+test "a delayed recipient's last address isn't given to the failed one below" {
+  original = "Original-Recipient: rfc822; ann@list.org\n"
+  report = parse("{summary}\n{ann}{original}{bob}")
+  expect report.outcomes() == ["ann@x.org unknown", "bob@x.org unknown"]
+  expect report.recipients.all(recipient => {
+    recipient.original_address is none
+      and recipient.status is none
+      and recipient.warnings == [:unclear_action, :unclear_status, :run_together]
+  })
+
+  expect report.problems == [:unclear_original]
+}
+
+test "a delayed recipient's trailing Final-Recipient isn't reported as failed" {
+  text = """
+    Original-Recipient: rfc822; ann@list.org
+    Action: delayed
+    Status: 4.4.1
+    Final-Recipient: rfc822; ann@x.org
+    Original-Recipient: rfc822; bob@list.org
+    Action: failed
+    Status: 5.1.1
+    """
+  report = parse("{summary}\n{text}")
+  expect report.outcomes() == ["ann@x.org unknown"]
+  expect report.recipients[0].original_address is none
+  expect report.problems == [:unclear_original]
+}
+
+test "recipients are separated if each begins with a kind of address that the one above has" {
+  text = "Original-Recipient: rfc822; ann@list.org\n{ann}"
+    + "Original-Recipient: rfc822; bob@list.org\n{bob}"
+    + ann.replace("ann", "cy")
+    + bob.replace("bob@x.org", "di@x.org\nOriginal-Recipient: rfc822; di@list.org")
+  report = parse("{summary}\n{text}")
+  expect report.outcomes()
+    == ["ann@x.org delayed", "bob@x.org failed", "cy@x.org delayed", "di@x.org failed"]
+  expect report.recipients.map(recipient => recipient.original_address else "")
+    == ["ann@list.org", "bob@list.org", "", "di@list.org"]
+  expect report.recipients.all(recipient => recipient.warnings == [:run_together])
+  expect report.problems.is_empty()
+}
+
 test "if it isn't clear whose a field is, nobody gets it" {
   to_ann = "Final-Recipient: rfc822; ann@x.org\n"
   to_bob = "Final-Recipient: rfc822; bob@x.org\n"
