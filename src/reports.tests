@@ -1,4 +1,4 @@
-import ./entries { Entry, Shape, records_of, text_of }
+import ./entries { Entry, Name, Shape, records_of, text_of }
 import ./jumbles { Line, accounts_for, jumbled }
 
 const summary = "Reporting-MTA: dns; mx.example.net\n"
@@ -221,6 +221,40 @@ test "each recipient gets their own fields, or none if the report is unclear" (
       expect recipient == run_together(whole)
     }
   }
+}
+
+// Whether every record has just one person's addresses, and either that person's outcome or none.
+fn keeps_people_apart(listed: [Entry]) -> Bool {
+  people = records_of(listed)
+  parse(text_of(listed, between: "")).recipients.all(record => {
+    people.any(person => {
+      record.address == person.address
+        and (record.original_address is none or record.original_address == person.original_address)
+        and (record.outcome == :unknown or record.outcome == person.outcome)
+    })
+  })
+}
+
+// Every way to have an action and one or both addresses, in any order.
+fn any_arrangement(action: entries.Action) -> Entry {
+  first: Name = each(:original_recipient, :final_recipient, :action)
+  rest = [Name.original_recipient, :final_recipient, :action].filter(name => name != first)
+  Entry {
+    shape: Shape { addresses: each(entries.Addresses.all), left_out: Name.all },
+    action,
+    moved_to_end: each(rest, rest.reversed()),
+    is_folded: false,
+    is_upper_case: false,
+  }
+}
+
+test "a delayed and a failed neighbor keep their addresses, however they're arranged" {
+  pair = [any_arrangement(:delayed), any_arrangement(:failed)]
+  expect keeps_people_apart(pair) and keeps_people_apart(pair.reversed())
+}
+
+test "recipients who run together never get a neighbor's address or action" (listed: List<Entry>) {
+  expect keeps_people_apart(listed)
 }
 
 test "two recipients who have only an Original-Recipient aren't merged" {
