@@ -9,12 +9,6 @@
 - **Should any unindented line ahead of the Content-Type get a bounce refused?** After the From it
   doesn't, since that looks like a badly wrapped Subject. But it's also how a bounce looks if it's
   pasted with no From of its own and no blank line, and that inner report is read, against rule 1.
-- **Whose is a field that lies between two recipients with no blank line?** If the block reads
-  clearly with each address first, it's read that way, and the records have a `run_together` warning.
-  A server that orders each recipient's fields differently could be misread, with no other sign. If a
-  delayed recipient's last field is their Original-Recipient, it becomes the `original_address` of the
-  next, who may be `failed`. So don't drop anyone on a `run_together` record. The alternative is to
-  make all such records `unknown`, even those in the RFC's own order.
 - **Should an address that isn't a plain one be repaired, or have a warning?** `Ann <ann@x.org>` and
   `@relay:ann@x.org` come out as they're written, and bytes that aren't UTF-8 become U+FFFD. There's
   no warning, and a list won't match them to anyone.
@@ -25,7 +19,8 @@
 ## Rules that must always hold
 1. A report inside the returned message is never taken for the bounce's own, even if the bounce
    has none.
-2. Mail that's merely delayed is never reported as failed.
+2. Mail that's merely delayed is never reported as failed. Where recipients run together, a delayed
+   person's address is never on a failed record, in either key.
 3. A field that's folded across several lines comes out whole.
 4. Each recipient gets one record, which has their own fields and nobody else's.
 5. If a bounce can't be read, or only part of it can, I'm told, and the other bounces are still read.
@@ -39,7 +34,8 @@
   angle brackets around an address, and spaces or folds beside its dots and its @. Explanations and
   dates keep theirs. An address keeps its case.
 - Recipients with no blank line between them are separated only if each has their address first, an
-  action and no field twice. Otherwise each gets a record with just their address, as `unknown`.
+  action and no field twice, and none begins with an Original-Recipient or a Final-Recipient that the
+  one just above lacks. Otherwise each gets a record with just their address, as `unknown`.
   If there are Final-Recipients among them, any Original-Recipient is skipped, and the exit code is 1.
 - One Original-Recipient and one Final-Recipient in a block are one person, unless Action is repeated
   and one comes before the second address. Then the Final-Recipient gets a record with just their

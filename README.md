@@ -105,10 +105,10 @@ of the rules in NOTES.md.
   there's an Action, every Action says "failed", and there's no Will-Retry-Until. If the block
   repeats Final-Recipient or Original-Recipient, that's true of the recipient's own stretch of it. A
   recipient whose Actions all say "delayed" is `delayed`, whatever the status code, unless their
-  fields can't be told from a neighbor's. This is about `address`: in a `run_together` record,
-  `original_address` may be a neighbor's.
-- Only tested: Removing comments from an Action. Telling `delivered`, `relayed`, `expanded` and
-  `unknown` apart.
+  fields can't be told from a neighbor's.
+- Only tested: That the rule for separating recipients who run together, which is proved under 4,
+  never gives one person's address to another, in either key. Removing comments from an Action.
+  Telling `delivered`, `relayed`, `expanded` and `unknown` apart.
 
 **3. Folded fields are whole**
 - Proved: Each line that begins a field gives one field, in order, in its own block. Its value is

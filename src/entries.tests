@@ -37,7 +37,7 @@ fn Shape.has(self, name: Name) -> Bool {
   }
 }
 
-fn Entry.names(self) -> List<Name> {
+pub fn Entry.names(self) -> List<Name> {
   var names = copy Name.all[..]
   for moved in @moved_to_end { names = names.filter(name => name != moved) + [moved] }
   names.filter(name => @shape.has(name))

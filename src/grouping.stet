@@ -58,10 +58,17 @@ spec fn is_clear(section: [Field]) -> Bool {
   times(section, "action") > 0 and not repeats_field(section)
 }
 
+// Whether the section's first field can't be the last of the recipient above, who has one already.
+spec fn begins_afresh(above: [Field], section: [Field]) -> Bool {
+  section.size > 0 and times(above, section[0].name) > 0
+}
+
 pub spec fn is_separable(fields: [Field]) -> Bool {
+  all = sections(fields)
   fields.size > 0
     and is_address_field(fields[0])
-    and every section in sections(fields) { is_clear(section) }
+    and (every section in all { is_clear(section) })
+    and every at in 1..all.size { begins_afresh(all[at - 1], all[at]) }
 }
 
 pub spec fn is_one_recipient(fields: [Field]) -> Bool {

@@ -266,7 +266,8 @@ fn may_name_two(block: [Field]) -> Bool {
 }
 
 // Separates recipients who have no blank line between them. Returns none unless each has their
-// address first, an action and no field twice, since a field could otherwise be a neighbor's.
+// address first, an action and no field twice, and begins with a field that the one above already
+// has, since a field could otherwise be a neighbor's.
 fn separate(block: [Field]) -> List<Block>? {
   proved require block.size > 0
   claim (result is not none) == grouping.is_separable(block)
@@ -286,5 +287,11 @@ fn separate(block: [Field]) -> List<Block>? {
     group.any(field => field.name == "action") and not recipients.has_repeated_field(group)
   })
 
-  if is_clear { groups } else { none }
+  if not is_clear { return none }
+
+  for at in 1..groups.size {
+    if not groups[at - 1].any(field => field.name == groups[at][0].name) { return none }
+  }
+
+  groups
 }

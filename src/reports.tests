@@ -108,7 +108,8 @@ test "text after an empty line belongs to nobody" {
 }
 
 test "recipients with no blank line between them are separated" {
-  report = parse("{summary}{ann}{each("", " \n")}Original-Recipient: rfc822; b@x.org\n{bob}")
+  with_original = bob.replace("Action", "Original-Recipient: rfc822; b@x.org\nAction")
+  report = parse("{summary}{ann}{each("", " \n")}{with_original}")
   expect report.outcomes() == ["ann@x.org delayed", "bob@x.org failed"]
   expect report.recipients.map(recipient => recipient.original_address else "") == ["", "b@x.org"]
   expect report.recipients.all(recipient => recipient.warnings == [:run_together])
@@ -183,19 +184,26 @@ fn run_together(recipient: Recipient) -> Recipient {
   Recipient { ..recipient, warnings: recipient.warnings + [:run_together] }
 }
 
-test "recipients who run together are separated if their addresses come first" (
+test "recipients who run together are separated if each begins with an address that's theirs" (
   first: Entry,
   others: List<Entry>,
 ) {
   // The first is listed twice, so that there are always several.
   listed = ([first, first] + others).map(entry => entry.with_addresses_first())
   report = parse(text_of(listed, between: ""))
-  expect report.recipients == records_of(listed).map(record => run_together(record))
-  expect report.problems.is_empty()
+  numbers = List.filled_by(listed.size, at => at)
+  if numbers[1..].all(at => listed[at - 1].names().has(listed[at].names()[0])) {
+    expect report.recipients == records_of(listed).map(record => run_together(record))
+    expect report.problems.is_empty()
+  } else {
+    with_final = numbers.filter(at => listed[at].names().has(:final_recipient))
+    expect report.recipients == with_final.map(at => listed[at].address_only_record(at))
+    expect report.problems == [:unclear_original]
+  }
 }
 
-// They all have the same fields here. Otherwise a field between two recipients could be either's,
-// and no program could tell.
+// They all have the same fields here. Otherwise a status or a date between two recipients could be
+// either's, and no program could tell.
 test "each recipient gets their own fields, or none if the report is unclear" (
   shape: Shape,
   drawn: List<(Entry, Bool)>,
