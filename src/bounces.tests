@@ -143,6 +143,20 @@ test "a joined header is noticed even if the bounce has no From of its own" {
   expect read("Subject: failure notice\nIt failed.\n{inner}") fails :tangled
 }
 
+test "a joined header is noticed even if the pasted bounce has no From" {
+  notice = "From: MAILER-DAEMON@x.org\nSubject: failure notice\n"
+  prose = "Your message could not be delivered. Here it is.\n"
+  expect read(notice + prose + multipart("report", "b", [note, report("old@x.org")])) fails :tangled
+}
+
+test "neither a mailbox's From line nor a stray line after the Content-Type gets a bounce refused" {
+  own = bounce("b", [note, report("bob@x.org")])
+    .replace("\"b\"\n", "\"b\"\nSubject: failure\nnotice\n")
+  found = read(mailbox_line + own)
+  expect found.recipients.map(recipient => recipient.address) == ["bob@x.org"]
+  expect found.problems.is_empty()
+}
+
 table HeaderLine | text: Str {
   from           | "From: postmaster@x.org\n"
   subject        | "Subject: failure notice\n"
