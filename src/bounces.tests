@@ -175,6 +175,42 @@ test "a bounce that's pasted after a line of prose is never read, whatever field
   expect addresses_in(mail.replace("\n", each("\n", "\r\n"))).is_empty()
 }
 
+// What may come between a header's fields, and whether it's a field or a fold itself.
+table Insertion | text: Str                        | is_stray: Bool {
+  field         | "Subject: failure notice\n"      | false
+  odd_field     | "1st/Try\t:\n"                   | false
+  like_type     | "Content-Type-Hint: none\n"      | false
+  folded        | "Received: by x.org\n\tContent-Type: text/plain\n \n for us\n" | false
+  prose         | "It failed.\n"                   | true
+  word          | "notice\n"                       | true
+  with_colon    | "Here it is: see below\n"        | true
+  about_type    | "Content-Type was wrong\n"       | true
+  nameless      | ": sorry\n"                      | true
+  accented      | "Désolé: non\n"                  | true
+  parameter     | "Received: by x.org;\nid=1\n"    | true
+  mailbox       | "To: list@x.org\n{mailbox_line}" | true
+}
+
+test "a bounce is refused exactly when its header has a stray line ahead of the Content-Type" (
+  ahead: List<Insertion>,
+  behind: List<Insertion>,
+) {
+  start = each("", "\u{feff}") + each("", mailbox_line) + each("", "From: postmaster@x.org\n")
+  header = start
+    + ahead.map(line => line.text).join("")
+    + "{each("Content-Type:", "CONTENT-TYPE :")} multipart/report; boundary=b\n"
+    + behind.map(line => line.text).join("")
+  mail = "{header}Content-Language: en\n\n--b\n{report("ann")}\n--b--\n".replace(
+    "\n",
+    each("\n", "\r\n"),
+  )
+  if ahead.any(line => line.is_stray) {
+    expect read(mail) fails :tangled
+  } else {
+    expect addresses_in(mail) == ["ann"]
+  }
+}
+
 test "a bounce's own header may have an unindented line after its From or its Content-Type" {
   own = bounce("b", [note, report("outer")])
   subject = "Subject: failure\nnotice\n"
