@@ -6,9 +6,6 @@
   record's `status_class` is `temporary`, so that a list can choose to keep that person.
 - **Is a report the bounce's own if it's nested, but isn't marked as part of a returned message?**
   Where that can't be told, it isn't read. A missed bounce costs less than a dropped subscriber.
-- **Should any unindented line ahead of the Content-Type get a bounce refused?** After the From it
-  doesn't, since that looks like a badly wrapped Subject. But it's also how a bounce looks if it's
-  pasted with no From of its own and no blank line, and that inner report is read, against rule 1.
 - **Should an address that isn't a plain one be repaired, or have a warning?** `Ann <ann@x.org>` and
   `@relay:ann@x.org` come out as they're written, and bytes that aren't UTF-8 become U+FFFD. There's
   no warning, and a list won't match them to anyone.
@@ -45,9 +42,11 @@
 - A recipient who's listed twice gets two records.
 - A part counts as the returned message if its type says so, or if it has a From or Received field.
 - A nested bounce is read only if it's the first part of a multipart/mixed or multipart/signed.
-- A report is refused if the message's header has two From fields, or has a line that isn't a field
-  ahead of both its From and its Content-Type, or if text ahead of the report declares the bounce's
-  own boundary again. Each is a sign of a message that was pasted in.
+- A message is refused if its header has a line that's neither a field nor an indented fold anywhere
+  ahead of its Content-Type. A mailbox's opening "From " line doesn't count. In a header, a field's
+  name is any visible ASCII characters, so a line that begins with a URL is a field.
+- A report is also refused if the message's header has two From fields, or if text ahead of the
+  report declares the bounce's own boundary again. Each is a sign of a message that was pasted in.
 - If the report part's header has any of RFC 3464's fields, the report is taken to begin there.
 - A report ends early at a line that begins with `--`, or at a Content-Type, From or Received field.
 - A report is cut short unless its bounce's own boundary follows it. A wrapper's doesn't count. An

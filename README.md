@@ -74,6 +74,11 @@ Problems go to standard error with the file's name, and the other files are stil
 ## What's left out
 - Bounces that are only prose, such as qmail's, and read receipts and abuse reports.
 - A bounce that's forwarded as an attachment, since it looks like a returned message.
+- A bounce whose header has a stray line ahead of its Content-Type, even a badly wrapped Subject. It
+  looks like a notice with an old bounce pasted in, so it's refused.
+- Noticing every pasted bounce. One can still be taken for the outer one if it has no From and joins
+  the header with no stray line ahead of the first Content-Type, or if it shares the outer boundary
+  and declares it in a garbled way.
 - A report that isn't the first or second part, or whose MIME boundary is missing.
 - A second report in the same bounce. It may be a returned message, so it's skipped, with exit code 1.
 - Mailbox (mbox) files. Only the first message is read, so save each bounce in its own file.
@@ -97,8 +102,8 @@ of the rules in NOTES.md.
   begins with `--`, or is a Content-Type, From or Received field.
 - Only tested: Splitting the mail into parts, which extra/mime does. Getting the report's text from
   its part, including what's in the part's header. Noticing a pasted message that shares the
-  bounce's boundary or header. That goes by the signs in NOTES.md, so a pasted bounce that has lost
-  its From field, or whose boundary parameter is garbled, can still be taken for the outer one.
+  bounce's boundary or header. That goes by the signs in NOTES.md, and "What's left out" says
+  what they miss.
 
 **2. Delayed is never failed**
 - Proved: A record is `failed` only if the report's text has a block with that address, in which

@@ -28,6 +28,9 @@ pub fn read(mail: [u8]) -> Report {
       )
   }
 
+  // This comes first, since the parser may take such prose for the start of the body.
+  if layout.has_prose_ahead_of_type(mail) { fail Unreadable.tangled }
+
   // The parser's complaints are about the whole mail, and most are about the returned message,
   // which may be as malformed as it likes.
   (message, _) = mime.parse(mail, mime.Limits {})

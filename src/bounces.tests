@@ -198,7 +198,7 @@ test "a bounce is refused exactly when its header has a stray line ahead of the 
   start = each("", "\u{feff}") + each("", mailbox_line) + each("", "From: postmaster@x.org\n")
   header = start
     + ahead.map(line => line.text).join("")
-    + "{each("Content-Type:", "CONTENT-TYPE :")} multipart/report; boundary=b\n"
+    + "{each("Content-Type:", "CONTENT-TYPE :")} multipart/report; boundary=\"b\"\n"
     + behind.map(line => line.text).join("")
   mail = "{header}Content-Language: en\n\n--b\n{report("ann")}\n--b--\n".replace(
     "\n",
@@ -211,14 +211,17 @@ test "a bounce is refused exactly when its header has a stray line ahead of the 
   }
 }
 
-test "a bounce's own header may have an unindented line after its From or its Content-Type" {
-  own = bounce("b", [note, report("outer")])
+test "a badly wrapped Subject gets a bounce refused, unless it's after the Content-Type" {
+  own = multipart("report", "b", [report("outer")])
   subject = "Subject: failure\nnotice\n"
-  mail = each(
-    own.replace("net\nContent-Type: multi", "net\n{subject}Content-Type: multi"),
-    multipart("report", "b", [report("outer")]).replace("\"b\"\n", "\"b\"\n{subject}From: a\n"),
-  )
-  expect addresses_in(mail) == ["outer"]
+  expect read("From: a\n{subject}{own}") fails :tangled
+  expect read(multipart("mixed", "m", [subject + own])) fails :tangled
+  expect addresses_in(own.replace("\"b\"\n", "\"b\"\n{subject}From: a\n")) == ["outer"]
+}
+
+test "a stray line straight after an unquoted boundary is more of it, so no parts are found" {
+  mail = bounce("b", [report("outer")]).replace("\"b\"\n", "b\nnotice\nContent-Language: en\n")
+  expect read(mail) fails :no_parts
 }
 
 test "a note may quote a boundary that only begins like the bounce's" {

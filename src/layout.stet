@@ -143,21 +143,37 @@ pub fn is_tangled(message: Part, report: Part) -> Bool {
   is_wrapped(message, report) and is_tangled(message.parts[0], report)
 }
 
-// Two headers that have run together have two From fields. If the first has none, the text between
-// them comes ahead of both the From and the Content-Type, and is parsed as the rest of a field.
+// Two headers that have run together have two From fields, or have the prose between them.
 fn may_be_two_headers(header: mime.Headers) -> Bool {
-  if header.get_all("from").size > 1 { return true }
+  header.get_all("from").size > 1 or has_prose_ahead_of_type(header.raw)
+}
 
-  for field in header.fields() {
-    if field.name.lower_ascii() is "from" | "content-type" { return false }
+// Whether the mail's header has a line that's neither a field nor a fold ahead of its Content-Type.
+// This reads the lines as they were sent, since extra/mime leaves some of those out of its fields.
+pub fn has_prose_ahead_of_type(mail: [u8]) -> Bool {
+  var has_prose = false, is_first = true
+  for line in (mail.strip_prefix("\u{feff}") else mail).split('\n') {
+    if line.is_empty() or line == "\r" { break }
 
-    further_lines = field.raw.lines()[1..]
-    if further_lines.any(line => not line.starts_with(" ") and not line.starts_with("\t")) {
-      return true
+    if header_field_name(line) is some(name) {
+      if name.equals_no_case_ascii("content-type") { return has_prose }
+    } else if not indents.has(line[0]) and not (is_first and line.starts_with("From ")) {
+      has_prose = true
     }
+
+    is_first = false
   }
 
   false
+}
+
+const indents = ascii_set(" \t")
+
+// A name in a mail's header may have any visible character (RFC 5322, section 2.2).
+fn header_field_name(line: [u8]) -> [u8]? {
+  (before, some(_)) = line.cut(':') else return none
+  name = before.trim_end_chars(indents)
+  if not name.is_empty() and name.all(c => c is '!'..='~') { name } else { none }
 }
 
 // What the text says if it's in quoted-printable, as a pasted message may be.
