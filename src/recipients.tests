@@ -1,5 +1,13 @@
 fn recipient_in(text: Str) -> Recipient? { from_fields(fields.blocks(text.lines())[0]) }
 
+// The record of a failed recipient, with these values for their two addresses.
+fn with_addresses(final: Str, original: Str) -> Recipient {
+  text = "Final-Recipient: {final}\nOriginal-Recipient: {original}\nAction: failed\nStatus: 5.1.1"
+  recipient_in(text) else panic("the recipient has an address")
+}
+
+fn Recipient.warning_names(self) -> List<Text> { @warnings.map(warning => copy warning.name) }
+
 test "every field is read" {
   text = """
     Original-Recipient: rfc822;Ann@example.org
@@ -91,6 +99,43 @@ test "a type may have any of an atom's characters, and any folds and comments ar
 test "text that isn't one address keeps its spaces" {
   written = each("ann lee@x.org", "J. Lee <ann@x.org>", "|/bin/deliver .forward -v")
   expect recipient_in("Final-Recipient: rfc822; {written}")?.address == written
+}
+
+test "a name and a source route are dropped from an Internet address" {
+  (written, address) = each(
+    ("rfc822; Bob Lee <bob@x.org>", "bob@x.org"),
+    (`rfc822; "Lee, <Bob> @ home" <Bob@list.org> (work)`, "Bob@list.org"),
+    ("rfc822; <@relay.org:cy@x.org>", "cy@x.org"),
+    ("rfc822; @a.org,@b.org:di@x.org", "di@x.org"),
+    ("Ed\n <@relay.org:ed@x.org>", "ed@x.org"),
+    (`rfc822; <"fay: a@b"@x.org>`, `"fay: a@b"@x.org`),
+  )
+  recipient = with_addresses(written, written)
+  expect recipient.address == address and recipient.original_address == address
+  expect recipient.warnings.is_empty()
+}
+
+test "an Internet address that isn't plain is kept, with a warning" {
+  (written, address) = each(
+    ("bob@x.org <ann@x.org>", "bob@x.org <ann@x.org>"),
+    ("|/usr/bin/procmail", "|/usr/bin/procmail"),
+    ("Di Wu <di>", "Di Wu <di>"),
+    ("<ed@x.org, fay@x.org>", "ed@x.org, fay@x.org"),
+  )
+  as_final = with_addresses("rfc822; {written}", "di@x.org")
+  as_original = with_addresses("di@x.org", "rfc822; {written}")
+  expect as_final.address == address and as_original.original_address == address
+  expect [as_final, as_original].all(recipient => {
+    recipient.outcome == :failed and recipient.warning_names() == ["unclear_address"]
+  })
+}
+
+test "the warning about an address comes once, ahead of the others" {
+  text =
+    "Final-Recipient: rfc822; |/usr/bin/procmail\nOriginal-Recipient: rfc822; cy\nAction: failed"
+  expect recipient_in(text)?.warning_names() == ["unclear_address", "unclear_status"]
+  expect recipient_in("Original-Recipient: cy")?.warning_names()
+    == ["unclear_address", "no_final_recipient", "unclear_action", "unclear_status"]
 }
 
 test "another type of address is left alone" {
