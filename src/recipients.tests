@@ -138,6 +138,74 @@ test "the warning about an address comes once, ahead of the others" {
     == ["unclear_address", "no_final_recipient", "unclear_action", "unclear_status"]
 }
 
+// What may stand around an address, with a | between its tokens.
+table Wrapping   | start: Str                           | end: Str {
+  bare           | ""                                   | ""
+  brackets       | "<"                                  | ">"
+  name           | "Lee, Bob J.|<"                      | ">"
+  quoted_name    | `"Zoë \" <eve@x.org>"|<`             | ">"
+  damaged_name   | "Zo\u{fffd}|<"                       | ">"
+  route          | "@|a|.|org|:"                        | ""
+  long_route     | "<|@|a.org|,|@|[IPv6:::1]|,|,|@|b|:" | ">"
+  name_and_route | "Bob|<|@a.org|:"                     | ">"
+}
+
+fn Wrapping.around(self, address: Str) -> Text { "{@start}|{address}|{@end}" }
+
+test "an address comes out plain, whatever name, route, folds and comments are around it" (
+  wrapping: Wrapping,
+  fillers: List<(u8, Filler)>,
+) {
+  address = each("Bob|.|lee+1|@|x|.|org", "zoë|@|[IPv6:::1]", `"@a: <b>, \" é"|@|x.org`)
+  written =
+    each("", "rfc822;", "UTF-8;") + spaced_out(wrapping.around(address).split('|').list(), fillers)
+  recipient = with_addresses(written, written)
+  expect recipient.address == address.replace("|", "")
+  expect recipient.original_address == recipient.address
+  expect recipient.warnings.is_empty()
+}
+
+test "what isn't one address is never repaired, and has a warning if its type is the Internet's" {
+  flawed = each(
+    "bob",
+    "bob@",
+    "@x.org",
+    "a@b@x.org",
+    `"bob@x.org"`,
+    `bob@"x.org`,
+    "a b@x.org",
+    "a\tb@x.org",
+    "a,b@x.org",
+    "a<b@x.org",
+    "a>b@x.org",
+    "\"\u{fffd}\"@x.org",
+    "a@x.org,b@x.org",
+    "a@x.org:b@x.org",
+    "@:b@x.org",
+    "@a.org,a@x.org:b@x.org",
+    "a@x.org<b@x.org>",
+    "<a><b@x.org>x",
+    "a><b@x.org>",
+  )
+  wrapping = each(Wrapping.all)
+  written = wrapping.around(flawed).replace("|", "")
+  kept = written.strip_prefix("<")?.strip_suffix(">") else written
+  recipient = with_addresses(written, written)
+  expect recipient.address == kept and recipient.original_address == kept
+  expect recipient.outcome == :failed and recipient.warning_names() == ["unclear_address"]
+
+  other = with_addresses("x400; {written}", "x-local; {written}")
+  expect other.address == written and other.original_address == written
+  expect other.warnings.is_empty()
+}
+
+test "a recipient who's folded into an address isn't taken for that address" {
+  written = "rfc822; bob\n Action: delayed\n Final-Recipient: rfc822; <ann@x.org>"
+  recipient = with_addresses(written, "bob@x.org")
+  expect recipient.address == written.replace("\n", "").trim_prefix("rfc822; ")
+  expect recipient.warning_names() == ["unclear_address"]
+}
+
 test "another type of address is left alone" {
   expect recipient_in("Final-Recipient: x400; /S=Lee(a)/")?.address == "/S=Lee(a)/"
 }
