@@ -6,9 +6,6 @@
   record's `status_class` is `temporary`, so that a list can choose to keep that person.
 - **Is a report the bounce's own if it's nested, but isn't marked as part of a returned message?**
   Where that can't be told, it isn't read. A missed bounce costs less than a dropped subscriber.
-- **Should an address that isn't a plain one be repaired, or have a warning?** `Ann <ann@x.org>` and
-  `@relay:ann@x.org` come out as they're written, and bytes that aren't UTF-8 become U+FFFD. There's
-  no warning, and a list won't match them to anyone.
 - **Should a bounce with no closing boundary be a problem?** It isn't, if its report is whole, since
   returned messages are often cut short. So if a second bounce follows in the same file, with no
   mailbox "From " lines, it may be taken for more of the returned message, with exit code 0.
@@ -30,6 +27,14 @@
 - Comments are dropped from actions, status codes, server names and Internet addresses, and so are
   angle brackets around an address, and spaces or folds beside its dots and its @. Explanations and
   dates keep theirs. An address keeps its case.
+- An Internet address (type rfc822, utf-8 or none) loses its name and its source route, if what's
+  left is plain. A name is what comes before angle brackets that end the address, if it has no `@`,
+  `<`, `>`, `Final-Recipient:` or `Original-Recipient:` outside quotes. Each hop of a route is an `@`
+  and a domain.
+- A plain address has exactly one `@` outside quotes, with something on each side, and no space, tab,
+  comma or angle bracket there. It has no U+FFFD, and its quotes are closed. Any other keeps its name
+  and route, and gives `unclear_address`, once, ahead of the record's other warnings. The outcome and
+  the exit code don't change. An empty address, or `<>`, counts as missing and not as unclear.
 - Recipients with no blank line between them are separated only if each has their address first, an
   action and no field twice, and none begins with an Original-Recipient or a Final-Recipient that the
   one just above lacks. Otherwise each gets a record with just their address, as `unknown`.

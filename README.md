@@ -38,7 +38,8 @@ The example has a failed recipient and a delayed one. This is the first line, sp
 Every key is always there, and is null if the report doesn't give it.
 
 - `address` is the Final-Recipient. If mail was forwarded, `original_address` is likelier to be the
-  one on your list.
+  one on your list. Both lose any name or source route, so `Bob Lee <bob@x.org>` and
+  `<@relay.org:bob@x.org>` give `bob@x.org`.
 - `outcome` is the Action: `failed`, `delayed`, `delivered`, `relayed` or `expanded`. It's `unknown`
   if the report is unclear, and is never guessed from the status code.
 - `status_class` is `permanent` (5.x.x), `temporary` (4.x.x) or `success` (2.x.x). Mail that's
@@ -47,6 +48,7 @@ Every key is always there, and is null if the report doesn't give it.
 
 | Warning | Meaning |
 |-|-|
+| `unclear_address` | `address` or `original_address` isn't one plain Internet address, so it may not match your list. |
 | `no_final_recipient` | `address` is the Original-Recipient, since there was no other. |
 | `unclear_action` | The action is missing, unknown or contradicted, so the outcome is `unknown`. |
 | `unclear_status` | The status code is missing or malformed. |
@@ -82,7 +84,8 @@ Problems go to standard error with the file's name, and the other files are stil
 - A report that isn't the first or second part, or whose MIME boundary is missing.
 - A second report in the same bounce. It may be a returned message, so it's skipped, with exit code 1.
 - Mailbox (mbox) files. Only the first message is read, so save each bounce in its own file.
-- Names and source routes in an address, as in `Ann <ann@x.org>`, which are left as written.
+- Addresses of other types than rfc822 and utf-8, such as X.400's. They're left as written, with no
+  warning.
 - Extension fields, such as X-Postfix-Queue-ID.
 - Decoding of values. Dates, `=?…?=` words and `+2B` or `\x{…}` escapes are left as written, and
   bytes that aren't UTF-8 become U+FFFD.
@@ -119,7 +122,8 @@ of the rules in NOTES.md.
 - Proved: Each line that begins a field gives one field, in order, in its own block. Its value is
   all the text up to the next field or empty line, with a space for each fold. An indented line
   never begins a field.
-- Only tested: Taking a value apart afterward, into its type, address, server name or status code.
+- Only tested: Taking a value apart afterward, into its type, address, server name or status code,
+  and dropping an address's name and route.
 
 **4. One record each, with their own fields**
 - Proved: There's one record for each recipient who has an address, in order, and no other. Each

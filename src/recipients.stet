@@ -6,6 +6,7 @@ import ./outcomes { Outcome, StatusClass, mentions_delay, says_only }
 
 // The flaws that a record was read in spite of. README.md explains each one.
 pub type Warning =
+  | unclear_address
   | no_final_recipient
   | unclear_action
   | unclear_status
@@ -118,6 +119,7 @@ pub fn from_fields(block: [Field]) -> Recipient? {
   diagnostic = value_of(block, "diagnostic-code").map(value => fields.typed(value))
 
   var warnings = List<Warning>()
+  if is_unclear(final) or is_unclear(original) { warnings.push(:unclear_address) }
   if final is none { warnings.push(:no_final_recipient) }
   if outcome == :unknown { warnings.push(:unclear_action) }
   if status is none { warnings.push(:unclear_status) }
@@ -150,23 +152,88 @@ pub fn has_repeated_field(block: [Field]) -> Bool {
 fn address_in(block: [Field], name: Str) -> Typed? { parse_address(try value_of(block, name)) }
 
 // Other types of address, such as X.400's, have their own syntax and are left as they're written.
+fn is_internet(address: Typed) -> Bool { (address.type_name else "rfc822") is "rfc822" | "utf-8" }
+
+fn is_unclear(given: Typed?) -> Bool {
+  given is some(address) and is_internet(address) and not is_plain(address.text)
+}
+
 pub fn parse_address(value: Str) -> Typed? {
   var address = fields.typed(value)
-  if (address.type_name else "rfc822") is "rfc822" | "utf-8" {
-    address.text = without_gaps(bare_address(address.text))
-  }
+  if is_internet(address) { address.text = internet_address(address.text) }
 
   if address.text.is_empty() { none } else { address }
 }
 
-// Removes the comments from an Internet address, and any angle brackets around it.
-fn bare_address(written: Str) -> Text {
+// A name and a route are dropped only if that leaves a plain address. Otherwise they're kept, for a
+// person to make sense of.
+fn internet_address(written: Str) -> Text {
   address = fields.without_comments(written)
-  if address.strip_prefix("<") is some(rest) and rest.strip_suffix(">") is some(inside) {
-    return inside.trim()
+  mailbox = without_gaps(without_route(without_name(address)))
+  if is_plain(mailbox) { mailbox } else { without_gaps(without_brackets(address)) }
+}
+
+fn without_brackets(address: Str) -> Str {
+  address.strip_prefix("<")?.strip_suffix(">")?.trim() else address
+}
+
+// Returns what's in the angle brackets, if they end the text and only a name comes before them.
+// Another recipient who was folded into this field isn't a name.
+fn without_name(address: Str) -> Str {
+  masked = with_quotes_masked(address) else return address
+  (name, some(_)) = masked.cut('<') else return address
+  is_name = not name.has('@') and not name.has('>') and not has_address_label(name)
+  if is_name and address.ends_with(">") { without_brackets(address[name.size..]) } else { address }
+}
+
+// Removes a source route, such as "@a.org,@b.org:". A domain in square brackets may have colons.
+fn without_route(address: Str) -> Str {
+  if not address.starts_with("@") { return address }
+
+  var is_in_brackets = false
+  for at, c in address.bytes {
+    if c is '[' | ']' { is_in_brackets = c == '[' }
+    if c == ':' and not is_in_brackets {
+      is_route = address[..at].split(',').all(hop => hop.is_blank() or is_hop(hop))
+      return if is_route { address[at + 1..].trim() } else { address }
+    }
   }
 
   address
+}
+
+const never_in_domain = ascii_set(" \t@<>\"")
+
+fn is_hop(written: Str) -> Bool {
+  hop = without_gaps(written.trim())
+  hop.size > 1 and hop[0] == '@' and hop[1..].bytes.find_in(never_in_domain) is none
+}
+
+const never_in_plain = ascii_set(" \t,<>")
+
+// Whether this is one address and nothing more, such as a list could have.
+fn is_plain(address: Str) -> Bool {
+  masked = with_quotes_masked(address) else return false
+  (local, some(domain)) = masked.cut('@') else return false
+  not local.is_empty()
+    and not domain.is_empty()
+    and not domain.has('@')
+    and masked.bytes.find_in(never_in_plain) is none
+    and not address.contains("\u{fffd}")
+}
+
+// Returns the text with a letter for each byte in quotes, or none if a quote is never closed.
+fn with_quotes_masked(text: Str) -> Text? {
+  if not text.has('"') { return copy text }
+
+  var masked = "", is_quoted = false, is_escaped = false
+  for c in text.chars {
+    if c == '"' and not is_escaped { is_quoted = not is_quoted }
+    is_escaped = c == '\\' and not is_escaped
+    if is_quoted { masked.add("q".repeat(c.utf8_size())) } else { masked.push_char(c) }
+  }
+
+  if is_quoted { none } else { masked }
 }
 
 // Removes the spaces that folds and comments leave around an address's dots and its @. Text that

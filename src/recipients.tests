@@ -6,8 +6,6 @@ fn with_addresses(final: Str, original: Str) -> Recipient {
   recipient_in(text) else panic("the recipient has an address")
 }
 
-fn Recipient.warning_names(self) -> List<Text> { @warnings.map(warning => copy warning.name) }
-
 test "every field is read" {
   text = """
     Original-Recipient: rfc822;Ann@example.org
@@ -97,7 +95,7 @@ test "a type may have any of an atom's characters, and any folds and comments ar
 }
 
 test "text that isn't one address keeps its spaces" {
-  written = each("ann lee@x.org", "J. Lee <ann@x.org>", "|/bin/deliver .forward -v")
+  written = each("ann lee@x.org", "J. Lee <ann>", "|/bin/deliver .forward -v")
   expect recipient_in("Final-Recipient: rfc822; {written}")?.address == written
 }
 
@@ -126,16 +124,16 @@ test "an Internet address that isn't plain is kept, with a warning" {
   as_original = with_addresses("di@x.org", "rfc822; {written}")
   expect as_final.address == address and as_original.original_address == address
   expect [as_final, as_original].all(recipient => {
-    recipient.outcome == :failed and recipient.warning_names() == ["unclear_address"]
+    recipient.outcome == :failed and recipient.warnings == [:unclear_address]
   })
 }
 
 test "the warning about an address comes once, ahead of the others" {
   text =
     "Final-Recipient: rfc822; |/usr/bin/procmail\nOriginal-Recipient: rfc822; cy\nAction: failed"
-  expect recipient_in(text)?.warning_names() == ["unclear_address", "unclear_status"]
-  expect recipient_in("Original-Recipient: cy")?.warning_names()
-    == ["unclear_address", "no_final_recipient", "unclear_action", "unclear_status"]
+  expect recipient_in(text)?.warnings == [:unclear_address, :unclear_status]
+  expect recipient_in("Original-Recipient: cy")?.warnings
+    == [:unclear_address, :no_final_recipient, :unclear_action, :unclear_status]
 }
 
 // What may stand around an address, with a | between its tokens.
@@ -192,7 +190,7 @@ test "what isn't one address is never repaired, and has a warning if its type is
   kept = written.strip_prefix("<")?.strip_suffix(">") else written
   recipient = with_addresses(written, written)
   expect recipient.address == kept and recipient.original_address == kept
-  expect recipient.outcome == :failed and recipient.warning_names() == ["unclear_address"]
+  expect recipient.outcome == :failed and recipient.warnings == [:unclear_address]
 
   other = with_addresses("x400; {written}", "x-local; {written}")
   expect other.address == written and other.original_address == written
@@ -203,7 +201,7 @@ test "a recipient who's folded into an address isn't taken for that address" {
   written = "rfc822; bob\n Action: delayed\n Final-Recipient: rfc822; <ann@x.org>"
   recipient = with_addresses(written, "bob@x.org")
   expect recipient.address == written.replace("\n", "").trim_prefix("rfc822; ")
-  expect recipient.warning_names() == ["unclear_address"]
+  expect recipient.warnings == [:unclear_address]
 }
 
 test "another type of address is left alone" {
