@@ -81,6 +81,28 @@ test "an explanation whose lines aren't indented comes out whole, with a warning
   expect report.recipients[0].warnings == [:unindented_line]
 }
 
+test "an explanation goes on through lines that look like unknown fields" {
+  lines = "550 rejected\nReason: Mailbox disabled\nsee the help\nTicket:42"
+  report = parse("{bob}Diagnostic-Code: smtp; {lines}\nRemote-MTA: dns; in.x.org\n\n{ann}")
+  expect report.outcomes() == ["bob@x.org failed", "ann@x.org delayed"]
+  expect report.recipients[0].explanation
+    == "550 rejected Reason: Mailbox disabled see the help Ticket:42"
+  expect report.recipients[0].remote_mta == "in.x.org"
+  expect report.recipients.map(recipient => recipient.warnings) == [[:unindented_line], []]
+  expect report.problems.is_empty()
+}
+
+test "an unknown field is ignored after any field but an explanation" {
+  text = "{bob}Diagnostic-Code: smtp; 550 no such\n user\nx-display-name: Bob\nReason: ignored\n\n"
+    + "{bob}Diagnostic-Code: smtp; 550 unknown\nLocalized-Diagnostic: de; unbekannt\n\n"
+    + "{ann}Reason: busy\n"
+  report = parse(text)
+  expect report.recipients.map(recipient => recipient.explanation else "none")
+    == ["550 no such user", "550 unknown", "none"]
+  expect report.recipients.all(recipient => recipient.warnings.is_empty())
+  expect report.problems.is_empty()
+}
+
 test "an extension field with a slash in its name isn't joined to the field above" {
   report = parse(ann.replace("Action", "X-Queue/Id: 1\nAction"))
   expect report.outcomes() == ["ann@x.org delayed"]
