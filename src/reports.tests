@@ -103,6 +103,47 @@ test "an unknown field is ignored after any field but an explanation" {
   expect report.problems.is_empty()
 }
 
+// The lines that a server may say, whatever they look like.
+table Remark     | text: Str {
+  prose          | "see the help"
+  labeled        | "Reason: Mailbox  disabled"
+  tight          | "Ticket:42"
+  spaced         | "NOTE : a; b"
+  label_only     | "Details:"
+  link           | "https://x.org/help"
+  like_known     | "Status-Code: 5.1.1"
+  like_extension | "Xref: 7"
+  address        | "x-ray@x.org: away"
+  folded         | "\tAction: delayed"
+}
+
+const explanation_ends: List<Text> = [
+  "Original-Envelope-Id", "Reporting-MTA", "DSN-Gateway", "Received-From-MTA", "Arrival-Date",
+  "Original-Recipient", "Final-Recipient", "Action", "Status", "Remote-MTA", "Diagnostic-Code",
+  "Last-Attempt-Date", "Final-Log-ID", "Will-Retry-Until", "Localized-Diagnostic", "X-Queue/Id",
+  "Content-Type", "From", "Received",
+]
+
+// Reads a lone recipient's explanation, which these lines follow.
+fn explained(said: [Remark], after: Str) -> Recipient {
+  lines = said.map(remark => "{remark.text}\n").join("")
+  address = if after.lower_ascii().starts_with("final-") { "Original" } else { "Final" }
+  parse("{address}-Recipient: bob@x.org\nDIAGNOSTIC-code: smtp; 550\n{lines}{after}").recipients[0]
+}
+
+test "an explanation has all that the server said, and nothing after its end" (said: List<Remark>) {
+  whole = "550" + said.map(remark => " {remark.text.trim()}").join("")
+  recipient = explained(said, each("", "\nReason: after\n", "--b\nReason: after\n"))
+  expect recipient.explanation == whole
+  expect recipient.warnings.has(:unindented_line) == said.any(remark => remark != :folded)
+
+  for name in explanation_ends {
+    for written in [name, name.upper_ascii(), name.lower_ascii()] {
+      expect explained(said, "{written}: a\nReason: after\n").explanation == whole
+    }
+  }
+}
+
 test "an extension field with a slash in its name isn't joined to the field above" {
   report = parse(ann.replace("Action", "X-Queue/Id: 1\nAction"))
   expect report.outcomes() == ["ann@x.org delayed"]
