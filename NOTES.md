@@ -23,7 +23,11 @@
 - `Action: failed` is `unknown` if the recipient also has a Will-Retry-Until or a 2.x.x status.
 - Each fold, with its indentation, becomes one space. A line of only spaces is part of a fold.
 - A line begins a field if it has a name and a colon, and isn't a URL. A name has only letters, digits
-  and `-_.`, unless it begins with `X-`. So an unindented `Reason: spam` isn't part of an explanation.
+  and `-_.`, unless it begins with `X-`.
+- An explanation goes on up to an empty line, the report's end, a field that RFC 3464 defines, a
+  Localized-Diagnostic or an `X-` field, in any case. Other lines, such as `Reason: spam`, are joined
+  to it as written, and an unindented one gives `unindented_line`. After any other field, an unknown
+  field is ignored.
 - Comments are dropped from actions, status codes, server names and Internet addresses, and so are
   angle brackets around an address, and spaces or folds beside its dots and its @. Explanations and
   dates keep theirs. An address keeps its case.

@@ -53,7 +53,7 @@ Every key is always there, and is null if the report doesn't give it.
 | `unclear_action` | The action is missing, unknown or contradicted, so the outcome is `unknown`. |
 | `unclear_status` | The status code is missing or malformed. |
 | `repeated_field` | A field came twice. The first was used, except that actions have to agree. |
-| `unindented_line` | A line that wasn't a field was joined to the field above it. |
+| `unindented_line` | An unindented line was joined to the field above it. In an explanation, that includes one such as `Reason: spam`. |
 | `run_together` | No blank line separated this recipient from another, or from what may be another. |
 | `may_be_incomplete` | The report ended badly after this recipient began, so their fields may be cut short. |
 
@@ -121,7 +121,8 @@ of the rules in NOTES.md.
 **3. Folded fields are whole**
 - Proved: Each line that begins a field gives one field, in order, in its own block. Its value is
   all the text up to the next field or empty line, with a space for each fold. An indented line
-  never begins a field.
+  never begins a field. After a Diagnostic-Code, the next field is one of RFC 3464's, a
+  Localized-Diagnostic or an `X-` field, and any other line is part of the explanation.
 - Only tested: Taking a value apart afterward, into its type, address, server name or status code,
   and dropping an address's name and route.
 

@@ -1,5 +1,6 @@
 // The syntax of a delivery report (RFC 3464, section 2.1): blocks of "Name: value" fields, with
-// blank lines between the blocks. This module doesn't know what any field means.
+// blank lines between the blocks. This module knows the fields' names, since they show where a
+// server's explanation ends, but not what their values mean.
 import ./syntax { begins_field, is_unfolding, name_on, text_on }
 
 // The name is in lower case, and the value is unfolded and trimmed. Text that begins a block
@@ -7,6 +8,22 @@ import ./syntax { begins_field, is_unfolding, name_on, text_on }
 pub data Field { name: Text, value: Text, has_unindented_line: Bool = false }
 
 pub type Block = List<Field>
+
+// The fields that are about the whole message (section 2.2).
+const summary_names: List<Text> = [
+  "reporting-mta", "dsn-gateway", "received-from-mta", "original-envelope-id", "arrival-date",
+]
+
+// The fields that are about one recipient (section 2.3).
+pub const recipient_names: List<Text> = [
+  "original-recipient", "final-recipient", "action", "status", "remote-mta", "diagnostic-code",
+  "last-attempt-date", "final-log-id", "will-retry-until",
+]
+
+// Whether RFC 3464 defines this field.
+pub fn is_standard(field: Field) -> Bool {
+  recipient_names.has(field.name) or summary_names.has(field.name)
+}
 
 const name_characters =
   ascii_set_where(c => c is 'a'..='z' | 'A'..='Z' | '0'..='9' | '-' | '_' | '.')
@@ -41,6 +58,18 @@ pub fn field_on(line: Str) -> Field? {
   Field { name: name.lower_ascii(), value: value.trim() }
 }
 
+// Whether what looks like a new field, such as "Reason: spam", is more of the explanation that ends
+// the block.
+fn continues_explanation(block: [Field], next: Field) -> Bool {
+  block.last()?.name == "diagnostic-code" and not ends_explanation(next)
+}
+
+fn ends_explanation(field: Field) -> Bool {
+  claim result == syntax.is_known_name(field.name)
+
+  is_standard(field) or field.name == "localized-diagnostic" or field.name.starts_with("x-")
+}
+
 // Adds a further line of the value. The fold and its indentation become one space.
 fn Field.continue_with(edit self, line: Str) {
   if not line.starts_with(" ") and not line.starts_with("\t") { @has_unindented_line = true }
@@ -73,7 +102,7 @@ fn unfold(lines: [Str]) -> Block {
   for at, line in lines {
     invariant is_unfolding(block, lines[..at])
 
-    if field_on(line) is some(field) {
+    if field_on(line) is some(field) and not continues_explanation(block, field) {
       block.push(field)
     } else if edit block.last() is some(field) {
       field.continue_with(line)

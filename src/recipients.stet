@@ -33,16 +33,11 @@ pub data Recipient {
 
 pub Recipient is Json { writes_null = true }
 
-const field_names: List<Text> = [
-  "original-recipient", "final-recipient", "action", "status", "remote-mta", "diagnostic-code",
-  "last-attempt-date", "final-log-id", "will-retry-until",
-]
-
 // Whether RFC 3464 defines this field for a recipient.
 pub fn is_recipient_field(field: Field) -> Bool {
   claim result == is_about_recipient(field)
 
-  field_names.has(field.name)
+  fields.recipient_names.has(field.name)
 }
 
 // Whether "Final-Recipient:" or "Original-Recipient:" is anywhere in the text.
@@ -146,7 +141,7 @@ pub fn from_fields(block: [Field]) -> Recipient? {
 pub fn has_repeated_field(block: [Field]) -> Bool {
   claim result == repeats_field(block)
 
-  field_names.any(name => block.count(field => field.name == name) > 1)
+  fields.recipient_names.any(name => block.count(field => field.name == name) > 1)
 }
 
 fn address_in(block: [Field], name: Str) -> Typed? { parse_address(try value_of(block, name)) }

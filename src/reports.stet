@@ -16,10 +16,6 @@ pub data Summary {
 
 pub Summary is Json { writes_null = true }
 
-const summary_names: List<Text> = [
-  "reporting-mta", "dsn-gateway", "received-from-mta", "original-envelope-id", "arrival-date",
-]
-
 // The reasons why a report's records may not be all that it was meant to say.
 pub table Problem  | message: Str {
   no_recipients    | "the report names no recipient"
@@ -105,7 +101,7 @@ fn begins_other_part(line: Str) -> Bool {
 // Whether this line begins one of RFC 3464's fields.
 pub fn begins_report_field(line: Str) -> Bool {
   field = fields.field_on(line) else return false
-  recipients.is_recipient_field(field) or summary_names.has(field.name)
+  fields.is_standard(field)
 }
 
 fn Report.note_early_end(edit self, problem: Problem) {

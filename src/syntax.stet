@@ -25,16 +25,16 @@ pub spec fn begins_field(line: [u8]) -> Bool {
 
 pub spec fn name_on(line: [u8]) -> [u8] { line.cut(':').0.trim_end_chars(spaces).lower_ascii() }
 
-// What the line adds to a value.
+// What a field's first line adds to its value.
 pub spec fn text_on(line: [u8]) -> [u8] {
   if begins_field(line) and line.cut(':').1 is some(after) { after.trim() } else { line.trim() }
 }
 
-// All that these lines say, with one space for each fold.
+// All that one field's lines say, with one space for each fold.
 spec fn joined(lines: [Str]) -> [u8] {
   last = lines.last() else return []
   before = joined(lines[..lines.size - 1])
-  piece = text_on(last)
+  piece = if lines.size == 1 { text_on(last) } else { last.bytes.trim() }
   if before.size == 0 or piece.size == 0 { before + piece } else { before + " " + piece }
 }
 
@@ -44,14 +44,41 @@ pub spec fn has_text(lines: [Str]) -> Bool {
   }
 }
 
+// Whether a field with this name, in lower case, ends a server's explanation.
+pub spec fn is_known_name(name: [u8]) -> Bool {
+  name.starts_with("x-")
+    or name == "localized-diagnostic"
+    or name == "original-envelope-id"
+    or name == "reporting-mta"
+    or name == "dsn-gateway"
+    or name == "received-from-mta"
+    or name == "arrival-date"
+    or name == "original-recipient"
+    or name == "final-recipient"
+    or name == "action"
+    or name == "status"
+    or name == "remote-mta"
+    or name == "diagnostic-code"
+    or name == "last-attempt-date"
+    or name == "final-log-id"
+    or name == "will-retry-until"
+}
+
+// Where the last field of these lines begins. Only a known field can follow an explanation.
+spec fn last_start(lines: [Str]) -> Int? {
+  known = lines.find_last_where(line => begins_field(line) and is_known_name(name_on(line)))
+  if known is some(at) and name_on(lines[at]) == "diagnostic-code" { return at }
+
+  lines.find_last_where(line => begins_field(line))
+}
+
 // Whether these are the lines' fields, in order. Each has the name on its first line, and all the
 // text from there to the next field's first line. Any text ahead of the first is a nameless field.
 pub spec fn is_unfolding(block: [Field], lines: [Str]) -> Bool {
   decreases block.size
 
   field = block.last() else return not has_text(lines)
-  start = lines.find_last_where(line => begins_field(line))
-    else return block.size == 1 and field.name == "" and has_text(lines)
+  start = last_start(lines) else return block.size == 1 and field.name == "" and has_text(lines)
 
   field.name == name_on(lines[start])
     and field.value == joined(lines[start..])
