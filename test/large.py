@@ -38,6 +38,26 @@ for title, gap in [("many recipients", "\n"), ("many recipients, run together", 
 in_header = bounce("b", "".join(map(recipient, names)), "").replace("status\n\n", "status\n")
 assert addresses("many recipients, in the part's header", in_header) == names
 
+trailing = recipient("ann") + "Original-Recipient: rfc822; ann@list.org\n"
+report = "".join(map(recipient, names)) + trailing + recipient("bob")
+found = records("many recipients, who can't be separated", bounce("b", report, ""), exit_code=1)
+assert [record["address"] for record in found] == names + ["ann", "bob"]
+assert {record["outcome"] for record in found} == {"unknown"}
+
+dressed = '"é<@" ' * 500_000 + "<" + "@a.org," * 500_000 + "@b.org:ann@x.org>"
+assert addresses("a long name and route", bounce("b", recipient(dressed), "")) == ["ann@x.org"]
+
+reasons = ["Reason: spam"] * 1_000_000
+report = recipient("ann") + "Diagnostic-Code: smtp; " + "\n".join(reasons) + "\n"
+[record] = records("a long unindented explanation", bounce("b", report, ""))
+assert record["explanation"] == " ".join(reasons)
+assert record["warnings"] == ["unclear_address", "unindented_line"]
+
+header = "From: a\n" + "Received: by x.org\n" * 50_000
+plain = bounce("b", recipient("ann"), "")
+assert addresses("a long header", header + plain) == ["ann"]
+assert addresses("a long header with prose", header + "Sorry.\n" + plain, exit_code=1) == []
+
 words = ['é"\\\x1b'] * 1_000_000
 report = recipient("ann") + "Diagnostic-Code: smtp; " + "\n\t".join(words) + "\n"
 [record] = records("a long fold", bounce("b", report, ""))
