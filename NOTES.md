@@ -1,14 +1,7 @@
 # Notes
 
 ## Open questions about the spec
-- **Is mail failed if the server gave up after a temporary error** (`Action: failed` with a 4.x.x
-  status)? RFC 3464 says that it is, since nobody will try again, so it's reported as failed. The
-  record's `status_class` is `temporary`, so that a list can choose to keep that person.
-- **Is a report the bounce's own if it's nested, but isn't marked as part of a returned message?**
-  Where that can't be told, it isn't read. A missed bounce costs less than a dropped subscriber.
-- **Should a bounce with no closing boundary be a problem?** It isn't, if its report is whole, since
-  returned messages are often cut short. So if a second bounce follows in the same file, with no
-  mailbox "From " lines, it may be taken for more of the returned message, with exit code 0.
+None.
 
 ## Rules that must always hold
 1. A report inside the returned message is never taken for the bounce's own, even if the bounce
@@ -59,7 +52,7 @@
 - If the report part's header has any of RFC 3464's fields, the report is taken to begin there.
 - A report ends early at a line that begins with `--`, or at a Content-Type, From or Received field.
 - A report is cut short unless its bounce's own boundary follows it. A wrapper's doesn't count. An
-  unfinished last line is then dropped.
+  unfinished last line is then dropped. A missing closing boundary alone is no problem.
 - If a file with a report seems to hold a second message, the first one's records are written, and
   the exit code is 1.
 - With several files, the exit code is the highest that any of them earns.

@@ -75,7 +75,8 @@ Problems go to standard error with the file's name, and the other files are stil
 
 ## What's left out
 - Bounces that are only prose, such as qmail's, and read receipts and abuse reports.
-- A bounce that's forwarded as an attachment, since it looks like a returned message.
+- A bounce that's forwarded as an attachment, or any other nested report that can't be told from a
+  returned one. It's refused.
 - A bounce whose header has a stray line ahead of its Content-Type, even a badly wrapped Subject. It
   looks like a notice with an old bounce pasted in, so it's refused.
 - Noticing every pasted bounce. One can still be taken for the outer one if it has no From and joins
@@ -84,9 +85,15 @@ Problems go to standard error with the file's name, and the other files are stil
 - A report that isn't the first or second part, or whose MIME boundary is missing.
 - A second report in the same bounce. It may be a returned message, so it's skipped, with exit code 1.
 - Mailbox (mbox) files. Only the first message is read, so save each bounce in its own file.
+- Noticing every second bounce in a file. A missing closing boundary alone is no problem, so a second
+  bounce after an unclosed one may be missed, with exit code 0, unless the file is a mailbox.
+- Telling whose every field is when recipients run together. A status, date or explanation that's
+  written ahead of someone's address goes to the recipient above, if they have none. And a neighbor
+  with no Action, as in a report that's cut short, may be taken for more of the same person.
+- A recipient whose lines are indented under an explanation. They're read as more of its text.
 - Addresses of other types than rfc822 and utf-8, such as X.400's. They're left as written, with no
   warning.
-- Extension fields, such as X-Postfix-Queue-ID.
+- Extension fields, such as X-Postfix-Queue-ID, and Localized-Diagnostic.
 - Decoding of values. Dates, `=?…?=` words and `+2B` or `\x{…}` escapes are left as written, and
   bytes that aren't UTF-8 become U+FFFD.
 - message/partial, and lines that end in CR alone.
@@ -149,5 +156,6 @@ So is the rule that a good bounce is never refused.
 The tests generate recipients with any of the nine fields in any order, and send them through whole
 bounces in each encoding. Reports with jumbled lines check that nobody is lost, even in the part's
 header, and chains of bounces check that only the outermost report is read. There are also tests of
-damaged input, bounces cut at any place, folds and comments in an address, the JSON, good and bad
-files in every order, a report on 100,000 recipients and a bounce of 50 MB. Each file is held in memory while it's read.
+damaged input, bounces cut at any place, stray lines in a header, names, routes, folds and comments
+in an address, where an explanation ends, the JSON, good and bad files in every order, a report on
+100,000 recipients and a bounce of 50 MB. Each file is held in memory while it's read.
