@@ -122,8 +122,8 @@ of the rules in NOTES.md.
   recipient whose Actions all say "delayed" is `delayed`, whatever the status code, unless their
   fields can't be told from a neighbor's.
 - Only tested: That the rule for separating recipients who run together, which is proved under 4,
-  never gives one person's address to another, in either key. Removing comments from an Action.
-  Telling `delivered`, `relayed`, `expanded` and `unknown` apart.
+  never gives one person's address to another, in either key, so long as each has an Action.
+  Removing comments from an Action. Telling `delivered`, `relayed`, `expanded` and `unknown` apart.
 
 **3. Folded fields are whole**
 - Proved: Each line that begins a field gives one field, in order, in its own block. Its value is
