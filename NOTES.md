@@ -1,7 +1,11 @@
 # Notes
 
 ## Open questions about the spec
-None.
+- Should a doubtful delivery protect someone from `drop`? As the ticket has it, it doesn't: one
+  that's of the unclear kind, or whose bounce has no usable Date, cancels nothing.
+- Should a Date in the future be refused? It's taken at its word, so a hard failure from a server
+  whose clock is far ahead is canceled by no real delivery, and a delivery from one cancels all the
+  real failures.
 
 ## Rules that must always hold
 1. A report inside the returned message is never taken for the bounce's own, even if the bounce
@@ -11,6 +15,9 @@ None.
 3. A field that's folded across several lines comes out whole.
 4. Each recipient gets one record, which has their own fields and nobody else's.
 5. If a bounce can't be read, or only part of it can, I'm told, and the other bounces are still read.
+6. Nobody is advised `drop` without `--drop-after` different days of hard failures of their own since
+   their last delivery. Delayed, blocked and unclear records never count toward it.
+7. Reading a bounce twice, or the bounces in another order, changes nobody's `days` or `advice`.
 
 ## Other rules
 - `Action: failed` is `unknown` if the recipient also has a Will-Retry-Until or a 2.x.x status.
@@ -56,3 +63,14 @@ None.
 - If a file with a report seems to hold a second message, the first one's records are written, and
   the exit code is 1.
 - With several files, the exit code is the highest that any of them earns.
+- A folder that the command line names is read even if it's a link or its name begins with a dot. A
+  slash at its end isn't doubled in its files' names. Pipes and devices beneath it are skipped.
+- Subfolders that can't be read are reported before any of the folder's files is read.
+- A Date has RFC 5322's order: an optional weekday and comma, then day, month, year, time and zone.
+  The weekday isn't checked. A year of two digits is 1950 to 2049, and one before 1900 is unreadable.
+  A leap second belongs to the day that it ends.
+- A known zone is an offset of under 24 hours, where -0000 is UTC, or a name with one meaning, such
+  as GMT, UTC, EST or CET. IST, a military letter other than Z and a name in a comment aren't.
+- With `--tally`, a bounce that's refused gets no second complaint about its Date. Any other needs a
+  Date, even if all its records are ignored. `--since` hides no problem.
+- `--drop-after` has to fit in a signed 64-bit number. If an option is given twice, the last counts.
