@@ -7,12 +7,13 @@ import io
 import json { Json }
 import system
 import ./bounces
+import ./folders
 import ./recipients { Recipient }
 import ./reports { Summary }
 
 // Reads RFC 3464 bounce emails, and writes a line of JSON for each recipient.
 data Options {
-  files: List<cli.FileOrDash>,  // one saved bounce each, or standard input if there are none
+  files: List<cli.FileOrDash>,  // saved bounces or folders of them, or else standard input
 }
 
 Options is cli.Cli { files as "FILE" }
@@ -34,9 +35,51 @@ fn complain(exit: Exit, message: Str) -> u8 {
   io.report(exit.code, "dsn: {system.unquoted_line(message)}")
 }
 
+// Passes each bounce's name and bytes to `handle`, which returns the exit code that it earns. This
+// returns the highest code, and fails only if `handle` does.
+fn each_bounce<E>(files: [cli.FileOrDash], handle: fn(Str, [u8]) -> u8 fails E) -> u8 {
+  if files.is_empty() { return each_bounce_at("-", none, handle) }
+
+  var code = Exit.read_in_full.code
+  for file in files {
+    code = max(code, each_bounce_at(file.text(), file.path(), handle))
+  }
+
+  code
+}
+
+fn each_bounce_at<E>(name: Str, path: Path?, handle: fn(Str, [u8]) -> u8 fails E) -> u8 {
+  mail = io.reader_or_stdin(path).read_all() catch e {
+    if e.reason == :is_folder and path is some(folder) {
+      return each_bounce_in(name, folder, handle)
+    }
+
+    return complain(:bad_file, e.unquoted())
+  }
+
+  handle(name, mail)
+}
+
+fn each_bounce_in<E>(name: Str, path: Path, handle: fn(Str, [u8]) -> u8 fails E) -> u8 {
+  folder = io.Folder.open_to_read(path) catch e { return complain(:bad_file, e.unquoted()) }
+  listing = folders.list(folder)
+
+  var code = Exit.read_in_full.code
+  for problem in listing.errors { code = complain(:bad_file, problem.unquoted()) }
+  for file in listing.files {
+    mail = folder.read(file) catch e {
+      code = complain(:bad_file, e.unquoted())
+      continue
+    }
+
+    code = max(code, handle("{name.trim_suffix("/")}/{file}", mail))
+  }
+
+  code
+}
+
 // Prints one bounce's records, and returns its exit code. It fails only if output is lost.
-fn print_bounce(name: Str, path: Path?) -> u8 {
-  mail = io.reader_or_stdin(path).read_all() catch e { return complain(:bad_file, e.unquoted()) }
+fn print_bounce(name: Str, mail: [u8]) -> u8 {
   report = bounces.read(mail) catch e { return complain(:bad_bounce, "{name}: {e.message}") }
 
   io.with_stdout(
@@ -56,17 +99,9 @@ fn print_bounce(name: Str, path: Path?) -> u8 {
   code
 }
 
-fn print_bounces(files: [cli.FileOrDash]) -> u8 {
-  if files.is_empty() { return print_bounce("-", none) }
-
-  var code = Exit.read_in_full.code
-  for file in files { code = max(code, print_bounce(file.text(), file.path())) }
-  code
-}
-
 fn main() -> u8 {
   options = cli.read<Options>("dsn") catch e { return cli.report(e) }
-  print_bounces(options.files) catch e {
+  each_bounce(options.files, print_bounce) catch e {
     complain(:output_lost, "the output is incomplete: {e.text()}")
   }
 }

@@ -1,6 +1,6 @@
 // These tests run the real main on a simulated machine.
 import tasks
-import server/scenarios { CommandResult, run_command, start_command }
+import server/scenarios { CommandResult, main_host, run_command, start_command, write_file }
 import ./samples { bounce, note, returned }
 
 const example: Str = embed "../examples/bounce.eml"
@@ -116,5 +116,49 @@ test "each of a report's problems is printed" with scenarios {
         stderr: "dsn: -: the report has text that's in no field, which was skipped\n"
           + "dsn: -: the report names no recipient\n",
       }
+  })
+}
+
+fn with_examples(names: [Str], scene: fn()) {
+  scenarios.run(main, autostart: false, () => {
+    for name in names { write_file(name, example) }
+    scene()
+  })
+}
+
+fn outputs(names: [Str]) -> Text { names.map(name => example_output(name)).join("") }
+
+test "a folder's files are read in byte order of path, without the dotted ones" with scenarios {
+  shown: [Str] = ["box/Z", "box/a.eml", "box/a/1", "box/a/b/c", "box/a0", "box/é"]
+  with_examples(shown.reversed() + ["box/.index", "box/.Trash/d", "box/a/.b/c"], () => {
+    expect run_command(each("box", "box/")) == CommandResult { stdout: outputs(shown) }
+  })
+}
+
+test "arguments keep their order, and may be dotted" with scenarios {
+  with_examples(["box/.Trash/d", "box/a", "in"], () => {
+    expect run_command("in box/.Trash - box", input: example)
+      == CommandResult { stdout: outputs(["in", "box/.Trash/d", "-", "box/a"]) }
+  })
+}
+
+test "an empty folder is no problem, and doesn't stand for standard input" with scenarios {
+  with_examples(["box/cur/.keep"], () => {
+    expect run_command(each("box", "box/cur"), input: example) == CommandResult {}
+  })
+}
+
+test "what can't be read beneath a folder is named, and the rest is still read" with scenarios {
+  denied = each("box/b", "box/c")
+  names: [Str] = ["box/a", "box/b", "box/c/1", "box/d"]
+  with_examples(names + ["box/.Trash/1"], () => {
+    write_file("box/e", "Not mail")
+    main_host().edit_disk(disk => { disk.denied = [denied, "box/.Trash"] })
+    expect run_command("box") == CommandResult {
+      exit_code: 2,
+      stdout: outputs(names.filter(name => not name.starts_with(denied))),
+      stderr: "dsn: {denied}: access is denied\n"
+        + "dsn: box/e: the message has no delivery report of its own\n",
+    }
   })
 }
