@@ -1,19 +1,23 @@
-// dsn [FILE...]
+// dsn [--tally] [FILE...]
 //
-// Reads saved bounces, and writes a line of JSON for each recipient that they report on.
+// Reads saved bounces, and writes a line of JSON for each recipient that they report on, or with
+// --tally for each subscriber.
 import cli
 import format
 import io
 import json { Json }
 import system
 import ./bounces
+import ./dates
 import ./folders
 import ./recipients { Recipient }
-import ./reports { Summary }
+import ./reports { Report, Summary }
+import ./tally { Event }
 
 // Reads RFC 3464 bounce emails, and writes a line of JSON for each recipient.
 data Options {
   files: List<cli.FileOrDash>,  // saved bounces or folders of them, or else standard input
+  tally: Bool,  // write a line for each subscriber instead, with advice on who to drop
 }
 
 Options is cli.Cli { files as "FILE" }
@@ -94,14 +98,43 @@ fn print_bounce(name: Str, mail: [u8]) -> u8 {
     }
   )
 
+  print_problems(name, report)
+}
+
+fn print_problems(name: Str, report: Report) -> u8 {
   var code = Exit.read_in_full.code
   for problem in report.problems { code = complain(:bad_bounce, "{name}: {problem.message}") }
   code
 }
 
+// Adds one bounce's records to `events`, and returns its exit code.
+fn collect_bounce(name: Str, mail: [u8], edit events: List<Event>) -> u8 {
+  report = bounces.read(mail) catch e { return complain(:bad_bounce, "{name}: {e.message}") }
+  code = print_problems(name, report)
+  sent_at = dates.sent_at(mail) catch e {
+    return complain(:bad_bounce, "{name}: {e.message}, so its records were left out")
+  }
+
+  events.append(report.recipients.filter_map(record => tally.event_of(record, name, sent_at)))
+  code
+}
+
+// Returns the exit code. It fails only if output is lost.
+fn print_tally(options: Options) -> u8 {
+  var events = List<Event>()
+  code = each_bounce(options.files, (name, mail) => collect_bounce(name, mail, edit events))
+  standings = tally.standings(events, tally.usual_drop_after, none)
+  io.with_stdout(add => for standing in standings { add("{json.encode(standing)}\n") })
+  code
+}
+
+fn run(options: Options) -> u8 {
+  if options.tally { print_tally(options) } else { each_bounce(options.files, print_bounce) }
+}
+
 fn main() -> u8 {
   options = cli.read<Options>("dsn") catch e { return cli.report(e) }
-  each_bounce(options.files, print_bounce) catch e {
+  run(options) catch e {
     complain(:output_lost, "the output is incomplete: {e.text()}")
   }
 }

@@ -162,3 +162,177 @@ test "what can't be read beneath a folder is named, and the rest is still read" 
     }
   })
 }
+
+// A bounce with a block for each of these recipients. The message that it returns has a Date too.
+fn dated(
+  date: Str?,
+  blocks: [Text],
+  inner: Str = "Date: 2 Nov 2026 08:00 +0000\n\nNews.\n",
+) -> Text {
+  status = "Content-Type: message/delivery-status\n\n{blocks.join("\n")}"
+  boundary = "b{inner.size}"
+  (date.map(value => "Date: {value}\n") else "") + bounce(boundary, [note, status, returned(inner)])
+}
+
+fn on_december(day: Int, blocks: [Text]) -> Text { dated("{day} Dec 2026 09:00:00 +0000", blocks) }
+
+fn block(name: Str, action: Str, status: Str, said: Str = "") -> Text {
+  explanation = if said.is_empty() { "" } else { "Diagnostic-Code: smtp; {said}\n" }
+  "Final-Recipient: rfc822; {name}@x.org\nAction: {action}\nStatus: {status}\n{explanation}"
+}
+
+fn dead(name: Str) -> Text { block(name, "failed", "5.1.1", "550 No such user") }
+
+// `days` are hard, soft, unclear, blocked and delayed.
+fn line(name: Str, advice: Str, days: [Int; 5], evidence: Str) -> Text {
+  counts = "\"hard\":{days[0]},\"soft\":{days[1]},\"unclear\":{days[2]},"
+    + "\"blocked\":{days[3]},\"delayed\":{days[4]}"
+  "\{\"address\":\"{name}@x.org\",\"advice\":\"{advice}\",\"days\":\{{counts}},"
+    + "\"evidence\":{evidence}}\n"
+}
+
+fn seen(file: Str, day: Int, status: Str? = "5.1.1", said: Str? = "550 No such user") -> Text {
+  "\{\"file\":\"{file}\",\"day\":\"2026-12-{day.zero_pad(2)}\","
+    + "\"status\":{quoted(status)},\"explanation\":{quoted(said)}}"
+}
+
+fn quoted(text: Str?) -> Text { text.map(value => "\"{value}\"") else "null" }
+
+fn with_files(files: [(Str, Text)], scene: fn()) {
+  scenarios.run(main, autostart: false, () => {
+    for (name, text) in files { write_file(name, text) }
+    scene()
+  })
+}
+
+test "a tally has a line for each subscriber, and counts a copy once" with scenarios {
+  four = [
+    block("di", "delayed", "5.1.1"),
+    block("cy", "failed", "5.7.1", "554 Blocked"),
+    block("bob", "failed", "5.2.2", "552 Full"),
+    dead("ann"),
+  ]
+
+  files: [(Str, Text)] = [
+    ("box/cur/a", on_december(8, four)),
+    ("box/cur/b", on_december(1, four)),
+    ("box/new/c", on_december(15, [block("ann", "delayed", "4.4.1")])),
+    ("box/new/copy", on_december(8, four)),
+    ("box/.Trash/d", on_december(15, [dead("ed")])),
+  ]
+
+  with_files(files, () => {
+    expect run_command("--tally box") == CommandResult {
+      stdout: `{"address":"ann@x.org","advice":"drop",`
+        + `"days":{"hard":2,"soft":0,"unclear":0,"blocked":0,"delayed":1},`
+        + `"evidence":{"file":"box/cur/a","day":"2026-12-08","status":"5.1.1",`
+        + `"explanation":"550 No such user"}}`
+        + "\n"
+        + line("bob", "watch", [0, 2, 0, 0, 0], seen("box/cur/a", 8, "5.2.2", "552 Full"))
+        + line("cy", "keep", [0, 0, 0, 2, 0], seen("box/cur/a", 8, "5.7.1", "554 Blocked"))
+        + line("di", "keep", [0, 0, 0, 0, 2], seen("box/cur/a", 8, "5.1.1", none)),
+    }
+  })
+}
+
+test "a subscriber is the original address in lower case, and days are in UTC" with scenarios {
+  forwarded = "Original-Recipient: rfc822; Ann@X.org\n" + dead("home")
+  files: [(Str, Text)] = [
+    ("a", dated("Tue, 1 Dec 2026\n 23:30:00 -0500 (EST)", [forwarded, dead("bob")])),
+    ("b", dated("2 Dec 2026 01:00 GMT", [dead("BOB")])),
+    ("c", dated("Wed, 2 Dec 2026 08:00:00 +0900", [block("ann", "failed", "5.1.10")])),
+    ("d", on_december(1, [dead("É"), dead("é")])),
+  ]
+
+  with_files(files, () => {
+    expect run_command("--tally c b a") == CommandResult {
+      stdout: line("ann", "drop", [2, 0, 0, 0, 0], seen("a", 2))
+        + line("bob", "watch", [1, 0, 0, 0, 0], seen("a", 2)),
+    }
+
+    expect run_command("--tally d").stdout
+      == ["É", "é"].map(name => line(name, "watch", [1, 0, 0, 0, 0], seen("d", 1))).join("")
+  })
+}
+
+test "a delivery cancels what came no later, and relaying cancels nothing" with scenarios {
+  three = [dead("ann"), dead("bob"), dead("cy")]
+  to_bob = "Original-Recipient: rfc822; bob@x.org\n" + block("home", "delivered", "2.0.0")
+  files: [(Str, Text)] = [
+    ("box/1", on_december(1, three)),
+    ("box/2", on_december(8, [dead("ann"), dead("bob"), dead("cy"), to_bob])),
+    ("box/3", dated("8 Dec 2026 08:59:59 +0000", [block("ann", "delivered", "2.0.0")])),
+    ("box/4", on_december(15, [block("cy", "relayed", "2.0.0"), block("di", "expanded", "2.0.0")])),
+  ]
+
+  with_files(files, () => {
+    expect run_command("--tally box") == CommandResult {
+      stdout: line("ann", "watch", [1, 0, 0, 0, 0], seen("box/2", 8))
+        + line("bob", "keep", [0, 0, 0, 0, 0], "null")
+        + line("cy", "drop", [2, 0, 0, 0, 0], seen("box/2", 8)),
+    }
+  })
+}
+
+test "a bounce with no Date is left out of a tally, and so is a returned one" with scenarios {
+  files: [(Str, Text)] = [
+    ("a", dated(none, [dead("ann"), dead("bob")])),
+    (
+      "b",
+      dated("8 Dec 2026 09:00 +0000", [dead("ann")], on_december(1, [dead("ann"), dead("cy")])),
+    ),
+  ]
+
+  with_files(files, () => {
+    expect run_command("--tally a b") == CommandResult {
+      exit_code: 1,
+      stdout: line("ann", "watch", [1, 0, 0, 0, 0], seen("b", 8)),
+      stderr: "dsn: a: the message has no Date, so its records were left out\n",
+    }
+  })
+}
+
+test "a Date that can't be used is reported after the bounce's other problems" with scenarios {
+  (date, flaw) = each(("soon", "can't be read"), ("1 Dec 2026 09:00", "has no known zone"))
+  with_files([("a", dated(date, ["hm\n", dead("ann")]))], () => {
+    expect run_command("--tally a") == CommandResult {
+      exit_code: 1,
+      stderr: "dsn: a: the report has text that's in no field, which was skipped\n"
+        + "dsn: a: the message's Date {flaw}, so its records were left out\n",
+    }
+  })
+}
+
+test "a tally has the same problems and exit codes as the records do" with scenarios {
+  files: [(Str, Text)] = [
+    ("good", on_december(1, [dead("ann")])),
+    ("partial", on_december(2, ["hm\n", dead("bob")])),
+    ("inner", bounce("b", [note, returned(on_december(3, [dead("cy")]))])),
+  ]
+
+  names = [each(Input.all).name, each(Input.all).name]
+  var stdout = ""
+  if names.has("good") {
+    stdout += line("ann", "watch", [1, 0, 0, 0, 0], seen("good", 1))
+  }
+
+  if names.has("partial") {
+    stdout += line("bob", "watch", [1, 0, 0, 0, 0], seen("partial", 2))
+  }
+
+  with_files(files, () => {
+    records = run_command(names.join(" "))
+    expect run_command("--tally {names.join(" ")}") == CommandResult { ..records, stdout }
+  })
+}
+
+test "a failure that's cut short doesn't count as hard" with scenarios {
+  (start, _) = on_december(2, [dead("ann")]).cut_text("such user")
+  with_files([("a", on_december(1, [dead("ann")])), ("b", start)], () => {
+    expect run_command("--tally a b") == CommandResult {
+      exit_code: 1,
+      stdout: line("ann", "watch", [1, 0, 1, 0, 0], seen("a", 1)),
+      stderr: "dsn: b: the message ends inside its report, so recipients may be missing\n",
+    }
+  })
+}

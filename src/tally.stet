@@ -15,6 +15,7 @@ pub data Event {
 }
 
 pub type DropAfter = Int where it >= 1, "has to be 1 or more"
+pub const usual_drop_after: DropAfter = 2
 
 pub type Advice = drop | watch | keep
 pub data Days { hard: Int, soft: Int, unclear: Int, blocked: Int, delayed: Int }

@@ -41,6 +41,10 @@ expect_text err 'no such file or folder'
 if [ -w /dev/full ]; then
   expect_exit 3 sh -c '"$PROGRAM" bounce.eml > /dev/full'
   expect_text err 'the output is incomplete'
+
+  { echo 'Date: 8 Dec 2026 09:00 +0000'; cat bounce.eml; } > dated.eml
+  expect_exit 3 sh -c '"$PROGRAM" --tally dated.eml > /dev/full'
+  expect_text err 'the output is incomplete'
 fi
 
 expect_exit 0 "$PROGRAM" --help
