@@ -1,4 +1,4 @@
-// dsn [--tally] [FILE...]
+// dsn [--tally [--drop-after N] [--since YYYY-MM-DD]] [FILE...]
 //
 // Reads saved bounces, and writes a line of JSON for each recipient that they report on, or with
 // --tally for each subscriber.
@@ -7,20 +7,25 @@ import format
 import io
 import json { Json }
 import system
+import time { Date }
 import ./bounces
 import ./dates
 import ./folders
 import ./recipients { Recipient }
 import ./reports { Report, Summary }
-import ./tally { Event }
+import ./tally { DropAfter, Event }
 
 // Reads RFC 3464 bounce emails, and writes a line of JSON for each recipient.
 data Options {
   files: List<cli.FileOrDash>,  // saved bounces or folders of them, or else standard input
   tally: Bool,  // write a line for each subscriber instead, with advice on who to drop
+  drop_after: DropAfter?,  // with --tally, the days of hard failures that it takes (default: 2)
+  since: Date?,  // with --tally, ignore the records of earlier days
 }
+  where tally or drop_after is none, "--drop-after needs --tally",
+    tally or since is none, "--since needs --tally"
 
-Options is cli.Cli { files as "FILE" }
+Options is cli.Cli { files as "FILE", since as "--since YYYY-MM-DD" }
 
 // One line of output.
 data Record { file: Text, recipient: format.Flat<Recipient>, report: Summary }
@@ -123,7 +128,7 @@ fn collect_bounce(name: Str, mail: [u8], edit events: List<Event>) -> u8 {
 fn print_tally(options: Options) -> u8 {
   var events = List<Event>()
   code = each_bounce(options.files, (name, mail) => collect_bounce(name, mail, edit events))
-  standings = tally.standings(events, tally.usual_drop_after, none)
+  standings = tally.standings(events, options.drop_after else tally.usual_drop_after, options.since)
   io.with_stdout(add => for standing in standings { add("{json.encode(standing)}\n") })
   code
 }

@@ -336,3 +336,59 @@ test "a failure that's cut short doesn't count as hard" with scenarios {
     }
   })
 }
+
+test "each failure's kind comes from its code, and one hard day can be enough" with scenarios {
+  input = on_december(1, [
+    block("ann", "failed", "5.0.0", "550-5.1.1\n No such user"),
+    block("bob", "failed", "5.0.0", "553 5.1.8"),
+    block("cy", "failed", "5.0.0", "550 See rule 5.1.1"),
+    block("di", "failed", "4.4.7", "550 5.1.1 Gave up"),
+    dead("ed") + "Will-Retry-Until: Tue, 8 Dec 2026 09:00:00 +0000\n",
+    dead("flo") + "Status: 4.4.1\n",
+    "Final-Recipient: rfc822; gus@x.org\nAction: failed\n",
+  ])
+
+  with_files([], () => {
+    expect run_command("--tally --drop-after 1", input: input) == CommandResult {
+      stdout: line("ann", "drop", [1, 0, 0, 0, 0], seen("-", 1, "5.1.1", "550-5.1.1 No such user"))
+        + line("bob", "keep", [0, 0, 0, 1, 0], seen("-", 1, "5.1.8", "553 5.1.8"))
+        + line("cy", "watch", [0, 1, 0, 0, 0], seen("-", 1, "5.0.0", "550 See rule 5.1.1"))
+        + line("di", "watch", [0, 1, 0, 0, 0], seen("-", 1, "4.4.7", "550 5.1.1 Gave up"))
+        + line("ed", "watch", [0, 0, 1, 0, 0], seen("-", 1))
+        + line("flo", "watch", [0, 0, 1, 0, 0], seen("-", 1))
+        + line("gus", "watch", [0, 1, 0, 0, 0], seen("-", 1, none, none)),
+    }
+  })
+}
+
+test "--drop-after sets the hard days that it takes" with scenarios {
+  (needed, advice) = each((2, "drop"), (3, "watch"), (Int.max_value(), "watch"))
+  with_files([("a", on_december(1, [dead("ann")])), ("b", on_december(2, [dead("ann")]))], () => {
+    expect run_command("--tally --drop-after {needed} a b")
+      == CommandResult { stdout: line("ann", advice, [2, 0, 0, 0, 0], seen("b", 2)) }
+  })
+}
+
+test "--since ignores the records of earlier days in UTC" with scenarios {
+  files: [(Str, Text)] = [
+    ("a", dated("Tue, 8 Dec 2026 00:59:59 +0100", [dead("ann"), dead("bob")])),
+    ("b", dated("Mon, 7 Dec 2026 19:00:00 -0500", [dead("ann")])),
+  ]
+
+  with_files(files, () => {
+    expect run_command("--tally --since 2026-12-08 a b")
+      == CommandResult { stdout: line("ann", "watch", [1, 0, 0, 0, 0], seen("b", 8)) }
+    expect run_command("--tally --since 2026-12-09 a b") == CommandResult {}
+  })
+}
+
+test "a bad value, or an option without --tally, gives exit code 2 and no output" with scenarios {
+  options = ["2026-02-30", "2026-2-3", "20261208", "''"].map(day => "--since {day} --tally")
+    + ["0", "-1", "1.5", "two", "''"].map(count => "--drop-after {count} --tally")
+    + ["--since 2026-12-01", "--drop-after 2"]
+  arguments = options[each(0..options.size)]
+  with_files([("a", on_december(1, [dead("ann")]))], () => {
+    run = run_command("{arguments} a")
+    expect run.exit_code == 2 and run.stdout == "" and run.stderr.contains(arguments.cut(' ').0)
+  })
+}
