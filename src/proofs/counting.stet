@@ -1,10 +1,6 @@
 // The lemmas behind the claims in tally.stet.
 part of counting
 
-proof fn later_is_no_earlier_day(a: Event, b: Event) {
-  claim if a.sent_at <= b.sent_at { day_of(a) <= day_of(b) }
-}
-
 pub proof fn days_grow(events: [Event], next: Event, kind: Kind) {
   claim days_in(events + [next], kind)
     == days_in(events, kind) + Int(
@@ -53,14 +49,6 @@ pub proof fn history_is_enough(line: Standing, history: [Event], events: [Event]
 
   require are_days_in(line.days, open_in(history))
   claim has_right_days(line, events, since)
-
-  prove every event in history {
-    every other in events {
-      if other.sent_at >= event.sent_at { is_recent(other, since) }
-    }
-  } by {
-    later_is_no_earlier_day(event, other)
-  }
 
   prove every kind: Kind {
     days_in(open_in(history), kind) == day_count(events, line.address, kind, since)
