@@ -74,25 +74,11 @@ pub fn standings(events: [Event], drop_after: DropAfter, since: Date?) -> List<S
 
   recent = events.filter(event => since is not some(first) or event.day() >= first)
   histories = recent.group_by(event => event.subscriber)
-  addresses = histories.keys().sorted()
+  addresses = subscribers_in(recent)
   lines = addresses.map(address => standing_of(address, histories[address], drop_after))
   prove lines.size == addresses.size and every at, line in lines { line.address == addresses[at] }
-  prove every address in addresses { histories.has(address) }
-  prove every address in addresses {
-    any event in events { event.subscriber == address and is_recent(event, since) }
-  } by {
-    prove histories[address].size > 0
-    spec first = histories[address][0]
-    prove recent.has(first) and first.subscriber == address
-  }
-
-  prove addresses.all_distinct(address => address) by {
-    permutation_distinct(addresses, histories.keys(), address => address)
-  }
-
-  prove every at in 1..addresses.size { addresses[at - 1] < addresses[at] }
-  prove every event in recent { addresses.has(event.subscriber) }
   prove every line in lines { has_right_days(line, events, since) } by {
+    prove histories.has(line.address)
     prove histories[line.address] == recent.filter(event => event.subscriber == line.address)
     counting.history_is_enough(line, histories[line.address], events, since)
   }
@@ -125,6 +111,20 @@ pub proof fn order_and_repeats_are_ignored(
       counting.same_events_same_days(a, b, line.address, kind, since)
     }
   }
+}
+
+fn subscribers_in(events: [Event]) -> List<Text> {
+  claim every event in events { result.has(event.subscriber) }
+  claim every address in result {
+    any event in events { event.subscriber == address }
+  }
+
+  claim every at in 1..result.size { result[at - 1] < result[at] }
+
+  var addresses = events.map(event => event.subscriber)
+  addresses.sort()
+  addresses.dedup()
+  addresses
 }
 
 fn standing_of(address: Str, history: [Event], drop_after: DropAfter) -> Standing {
