@@ -1,13 +1,18 @@
 # dsn
 
 Reads saved bounce emails (RFC 3464 delivery status notifications), and writes one line of JSON for
-each recipient. It reads only the bounce's own report, never one inside the returned message.
+each recipient. It reads only the bounce's own report, never one inside the returned message. With
+`--tally`, it says who to drop from a mailing list.
 
     stet release -o out/dsn             # builds it
     out/dsn examples/bounce.eml         # takes any number of files, with one bounce in each
     out/dsn < examples/bounce.eml       # reads standard input if there's no file, or for -
+    out/dsn examples/box                # reads every file beneath a folder
 
-The example has a failed recipient and a delayed one. This is the first line, spread out:
+A folder's regular files are read in byte order of path. Beneath it, symbolic links are skipped, and
+so are files and folders whose names begin with a dot.
+
+examples/bounce.eml has a failed recipient and a delayed one. This is its first line, spread out:
 
 ```json
 {
@@ -60,12 +65,53 @@ Every key is always there, and is null if the report doesn't give it.
 | Exit code | Meaning |
 |-|-|
 | 0 | Every report was read, though its records may have warnings. |
-| 1 | A message had no report of its own, or some of it couldn't be read. |
-| 2 | A file couldn't be read, or the command line was wrong. |
+| 1 | A message had no report of its own, or some of it couldn't be read. With `--tally`, that includes its Date. |
+| 2 | A file or a folder couldn't be read, or the command line was wrong. |
 | 3 | The output couldn't be written. |
 | 141 | The output's reader went away, as `head` does. |
 
 Problems go to standard error with the file's name, and the other files are still read.
+
+## Who to drop
+`--tally` writes one line for each subscriber in place of the records, in byte order of address:
+
+```console
+$ out/dsn --tally examples/box
+{"address":"ann@example.com","advice":"drop","days":{"hard":2,"soft":0,"unclear":0,"blocked":0,"delayed":0},"evidence":{"file":"examples/box/new/b","day":"2026-12-08","status":"5.1.1","explanation":"550 No such user"}}
+{"address":"bob@example.com","advice":"watch","days":{"hard":0,"soft":1,"unclear":0,"blocked":0,"delayed":0},"evidence":{"file":"examples/box/cur/a","day":"2026-12-01","status":"5.2.2","explanation":"552 Mailbox full"}}
+{"address":"cy@example.com","advice":"keep","days":{"hard":0,"soft":0,"unclear":0,"blocked":1,"delayed":0},"evidence":{"file":"examples/box/new/b","day":"2026-12-08","status":"5.7.1","explanation":"554 Blocked"}}
+```
+
+- `address` is a record's `original_address`, or else its `address`, with ASCII letters in lower case.
+- `days` counts, for each kind of record, the different days in UTC on which they have one. A
+  delivered record cancels all of theirs with the same or an earlier time.
+- `advice` is `drop` with two or more hard days. Otherwise it's `watch` if there's any hard, soft or
+  unclear day, and else `keep`.
+- `evidence` is the latest uncanceled record of the first kind in `days` that isn't 0, or null if all
+  are. Of records with the same time, it's the one that was read first.
+
+`relayed` and `expanded` records are ignored. Every other is of the first kind that fits:
+
+| Kind | Record |
+|-|-|
+| unclear | Its outcome is `unknown`, or it warns of `unclear_address`, `repeated_field`, `run_together` or `may_be_incomplete`. |
+| delayed, delivered | That's its outcome. |
+| hard | Its code is 5.1.1, 5.1.2, 5.1.3, 5.1.6, 5.1.10, 5.2.1 or 5.4.4, so the address is dead. |
+| blocked | Its code is 4.7.x, 5.7.x, 5.1.7 or 5.1.8, so the trouble is with your own server. |
+| soft | Any other failure, such as a full mailbox, even with no code. |
+
+The code is the record's `status`. But if that's 5.0.0, and the explanation begins with three digits,
+one space or hyphen, and a 5.x.x code followed by a space or the end, it's that code.
+
+A record's time is its bounce's own Date, the first in the outermost header. If that's missing, isn't
+as RFC 5322 writes it or has no known zone, the bounce's records are left out, with exit code 1.
+
+| Option | Meaning |
+|-|-|
+| `--drop-after N` | The hard days that `drop` takes, from 1 up. |
+| `--since YYYY-MM-DD` | Ignores the records of earlier days, so a subscriber with no others gets no line. |
+
+Both need `--tally`.
 
 ## What's covered
 - **MIME:** nested multiparts, LF or CR LF, and reports in base64 or quoted-printable. The report is
@@ -94,10 +140,11 @@ Problems go to standard error with the file's name, and the other files are stil
 - Addresses of other types than rfc822 and utf-8, such as X.400's. They're left as written, with no
   warning.
 - Extension fields, such as X-Postfix-Queue-ID, and Localized-Diagnostic.
-- Decoding of values. Dates, `=?…?=` words and `+2B` or `\x{…}` escapes are left as written, and
-  bytes that aren't UTF-8 become U+FFFD.
+- Decoding of values. A report's dates, `=?…?=` words and `+2B` or `\x{…}` escapes are left as
+  written, and bytes that aren't UTF-8 become U+FFFD.
 - message/partial, and lines that end in CR alone.
-- Checking that a bounce is genuine. Anyone can forge one, and signatures aren't verified.
+- Checking that a bounce is genuine. Anyone can forge one, and signatures aren't verified. A tally
+  takes each Date at its word, even one in the future.
 
 ## What's proved and what's tested
 The proofs hold for every input, on runs that don't crash or run out of memory. The numbers are those
@@ -148,14 +195,31 @@ of the rules in NOTES.md.
   file. Noticing a recipient inside another field, a bounce that's cut short, a second report or a
   second message.
 
-Rules 2 to 5 are proved from the report's decoded text to its records. The terms that the claims use
-are in src/syntax.stet, src/grouping.stet and src/layout.stet, apart from the code that they judge.
-They do share the functions that take a value apart, so a slip in one of those is left to the tests.
-So is the rule that a good bounce is never refused.
+**6. Nobody is dropped too soon**
+- Proved: Someone is advised `drop` only if their own hard records, later than each of their
+  delivered ones, fall on at least `--drop-after` different days. A record is hard only if it's
+  `failed`, with a 5.x.x status and none of the four warnings above. Given its code, each record's
+  kind is as the table says. Each subscriber with a record that isn't ignored has one line, in order,
+  whose `days` and `advice` are just as described, with or without `--since`.
+- Only tested: Finding a folder's files, reading a Date, taking a code from an explanation, and
+  passing the records and options to the tally. Choosing the `evidence`, and writing the JSON.
+
+**7. Order and repeats don't matter**
+- Proved: Two tallies of the same records, in any order, from any files and however often each is
+  repeated, have the same subscribers, with the same `days` and `advice`.
+- Only tested: Gathering those records from the files.
+
+Rules 6 and 7 are proved from the records and their times to the tally's lines, in the terms of
+src/counting.stet. Rules 2 to 5 are proved from the report's decoded text to its records. The terms
+that their claims use are in src/syntax.stet, src/grouping.stet and src/layout.stet, apart from the
+code that they judge. They do share the functions that take a value apart, so a slip in one of those
+is left to the tests. So is the rule that a good bounce is never refused.
 
 The tests generate recipients with any of the nine fields in any order, and send them through whole
 bounces in each encoding. Reports with jumbled lines check that nobody is lost, even in the part's
 header, and chains of bounces check that only the outermost report is read. There are also tests of
 damaged input, bounces cut at any place, stray lines in a header, names, routes, folds and comments
 in an address, where an explanation ends, the JSON, good and bad files in every order, a report on
-100,000 recipients and a bounce of 50 MB. Each file is held in memory while it's read.
+100,000 recipients and a bounce of 50 MB. A tally is compared with a plain model, and is run on a
+folder of 30,000 files. Each file is held in memory while it's read, and a tally keeps a summary of
+every record, which takes about 650 MB for a million short ones.

@@ -392,3 +392,15 @@ test "a bad value, or an option without --tally, gives exit code 2 and no output
     expect run.exit_code == 2 and run.stdout == "" and run.stderr.contains(arguments.cut(' ').0)
   })
 }
+
+const readme: Str = embed "../README.md"
+const example_box = embed "../examples/box/"
+
+test "the tally in README.md runs as shown" with scenarios {
+  (_, some(rest)) = readme.cut_text("$ out/dsn ") else panic("README.md shows no command")
+  (arguments, some(shown)) = rest.cut_text("```").0.cut('\n') else panic("it shows no output")
+  scenarios.run(main, autostart: false, () => {
+    for (name, mail) in example_box { write_file("examples/box/{name}", mail) }
+    expect run_command(arguments) == CommandResult { stdout: shown }
+  })
+}
