@@ -66,9 +66,9 @@
 - A folder that the command line names is read even if it's a link or its name begins with a dot. A
   slash at its end isn't doubled in its files' names. Pipes and devices beneath it are skipped.
 - Subfolders that can't be read are reported before any of the folder's files is read.
-- A Date has RFC 5322's order: an optional weekday and comma, then day, month, year, time and zone.
-  The weekday isn't checked. A year of two digits is 1950 to 2049, and one before 1900 is unreadable.
-  A leap second belongs to the day that it ends.
+- A Date has RFC 5322's order: an optional weekday and comma, then day, month, year, time and zone,
+  with a space or a comment between those five. The weekday isn't checked. A year of two digits is
+  1950 to 2049, and one before 1900 is unreadable. A leap second stays in the day that it ends.
 - A known zone is an offset of under 24 hours, where -0000 is UTC, or a name with one meaning, such
   as GMT, UTC, EST or CET. IST, a military letter other than Z and a name in a comment aren't.
 - With `--tally`, a bounce that's refused gets no second complaint about its Date. Any other needs a
