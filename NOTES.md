@@ -1,11 +1,10 @@
 # Notes
 
 ## Open questions about the spec
-- Should a doubtful delivery protect someone from `drop`? As the ticket has it, it doesn't: one
-  that's of the unclear kind, or whose bounce has no usable Date, cancels nothing.
-- Should a Date in the future be refused? It's taken at its word, so a hard failure from a server
-  whose clock is far ahead is canceled by no real delivery, and a delivery from one cancels all the
-  real failures.
+- What should happen when a returned message has an unquoted `From ` line after an empty one? By the
+  ticket a new message begins there, so a returned bounce would be read as a real one, against rule
+  1. Rule 1 wins: the mailbox is split and numbered as the ticket says, but a report that's inside an
+  earlier message is refused, with exit code 1. That can't always be seen, as README.md explains.
 
 ## Rules that must always hold
 1. A report inside the returned message is never taken for the bounce's own, even if the bounce
@@ -18,6 +17,8 @@
 6. Nobody is advised `drop` without `--drop-after` different days of hard failures of their own since
    their last delivery. Delayed, blocked and unclear records never count toward it.
 7. Reading a bounce twice, or the bounces in another order, changes nobody's `days` or `advice`.
+8. Each bounce in a mailbox is read once, or I'm told that something in that file wasn't read.
+9. A tally of a mailbox gives the same `days` and `advice` as its bounces do in files of their own.
 
 ## Other rules
 - `Action: failed` is `unknown` if the recipient also has a Will-Retry-Until or a 2.x.x status.
@@ -60,8 +61,16 @@
 - A report ends early at a line that begins with `--`, or at a Content-Type, From or Received field.
 - A report is cut short unless its bounce's own boundary follows it. A wrapper's doesn't count. An
   unfinished last line is then dropped. A missing closing boundary alone is no problem.
-- If a file with a report seems to hold a second message, the first one's records are written, and
-  the exit code is 1.
+- The empty line that ends a message in a mailbox isn't part of it, even at the end of the file.
+- A message in a mailbox is inside an earlier one if its `From ` line is the first line of a part
+  that's labeled as a returned message. It also is if the earlier one's outermost boundary wasn't
+  closed, and comes again in this message or a later one, which hasn't itself declared it or has
+  already closed it. Such a message gets its usual complaint if it has no report that could be read.
+- If a file or a mailbox's message has a report and seems to hold a second message, the first one's
+  records are written, and the exit code is 1. In a mailbox, that includes a message that was
+  appended with no empty line ahead of it, after a closing boundary or a bounce that has none. The
+  signs are a `From ` line with a field below it, or an unquoted `From ` anywhere in a line with
+  `delivery-status` somewhere after it.
 - With several files, the exit code is the highest that any of them earns.
 - A folder that the command line names is read even if it's a link or its name begins with a dot. A
   slash at its end isn't doubled in its files' names. Pipes and devices beneath it are skipped.
@@ -71,6 +80,8 @@
   1950 to 2049, and one before 1900 is unreadable. A leap second stays in the day that it ends.
 - A known zone is an offset of under 24 hours, where -0000 is UTC, or a name with one meaning, such
   as GMT, UTC, EST or CET. IST, a military letter other than Z and a name in a comment aren't.
+- A delivery that's unclear, or whose bounce has no usable Date, cancels nothing.
+- A Date in the future is taken at its word, so that a tally never depends on when it's run.
 - With `--tally`, a bounce that's refused gets no second complaint about its Date. Any other needs a
   Date, even if all its records are ignored. `--since` hides no problem.
 - `--drop-after` has to fit in a signed 64-bit number. If an option is given twice, the last counts.
