@@ -1,7 +1,7 @@
 import codec
 import ./entries { Entry, records_of, text_of }
 import ./jumbles { Line, accounts_for, jumbled }
-import ./samples { bounce, multipart, note, report, returned }
+import ./samples { bounce, mailbox_line, multipart, note, report, returned }
 
 fn with_encoded_report(encoding: Str, body: Str) -> Text {
   header = "Content-Type: message/global-delivery-status\nContent-Transfer-Encoding: {encoding}\n"
@@ -281,8 +281,6 @@ test "a report is read when no blank line follows its part's header" {
   expect found.recipients.map(recipient => recipient.address) == ["outer"]
   expect found.problems.is_empty()
 }
-
-const mailbox_line = "From MAILER-DAEMON Wed Jan  6 09:00:00 2027\n"
 
 test "a message may begin with a mailbox's From line" {
   expect read(mailbox_line + nested) == read(nested)

@@ -20,6 +20,10 @@ table kind_of_type(content_type: Str) -> Kind {
 
 fn kind(part: Part) -> Kind { kind_of_type(part.headers.content_type()) }
 
+pub fn is_returned_type(content_type: Str) -> Bool {
+  kind_of_type(content_type) == :returned_message
+}
+
 // A part with a mail's own fields is a message that was pasted in with no label around it.
 fn is_returned(part: Part) -> Bool {
   kind(part) == :returned_message

@@ -1,18 +1,22 @@
 // Splits a mailbox (mbox) file into its messages.
 //
 // extra/mbox isn't used, since it has other rules for which "From " lines begin a message.
+import ./enclosures
 
-// `name` is what records and problems call it.
-pub data Message { name: Text, mail: [u8] }
+// `name` is what records and problems call it. `is_enclosed` means that it's really part of an
+// earlier message, such as the mail that a bounce returns.
+pub data Message { name: Text, mail: [u8], is_enclosed: Bool = false }
 
 // A file that isn't a mailbox is one message.
 pub fn messages_in(name: Str, file: [u8]) -> List<Message> {
   if not file.starts_with("From ") { return [Message { name, mail: file }] }
 
   pieces = split(file)
+  enclosed = enclosures.find(pieces)
   List.filled_by(pieces.size, at => Message {
     name: if pieces.size == 1 { copy name } else { "{name}#{at + 1}" },
     mail: without_separator(pieces[at]),
+    is_enclosed: enclosed[at],
   })
 }
 

@@ -29,3 +29,10 @@ pub fn bounce(boundary: Str, parts: [Text]) -> Text {
 pub fn returned(message: Str, label: Str = "message/rfc822") -> Text {
   "Content-Type: {label}\n\n{message}"
 }
+
+pub const mailbox_line = "From MAILER-DAEMON Wed Jan  6 09:00:00 2027\n"
+
+// Nothing in the messages is quoted, as a careless server would leave it.
+pub fn mailbox(messages: [Text]) -> Text {
+  messages.map(message => "{mailbox_line}{message}\n").join("")
+}

@@ -1,0 +1,88 @@
+// Finds the pieces of a mailbox that aren't messages of their own, but are inside an earlier one.
+//
+// A server should quote a "From " line in a returned message. If it doesn't, the mailbox is split
+// there, and a returned bounce would pass for a real one. A missing closing boundary doesn't show
+// that by itself, since a bounce that was cut short may be followed by a real one.
+import extra/mime { Headers }
+import ./layout
+
+// Returns, for each piece in order, whether it begins inside an earlier one.
+pub fn find(pieces: [[u8]]) -> List<Bool> {
+  // For each piece, the last that's inside it. And for each boundary, the pieces that left it open.
+  var last_inside = List.filled_by(pieces.size, at => at), openers = Map<List<u8>, List<Int>>()
+  for at, piece in pieces {
+    ends = loose_ends(piece)
+    for delimiter in ends.strays {
+      edit waiting = openers.get(delimiter.boundary) else continue
+      opener = waiting.last() else continue
+      last_inside[opener] = max(last_inside[opener], at)
+      if delimiter.is_closing { _ = waiting.pop() }
+    }
+
+    if ends.open_boundary is some(boundary) { openers.get_or_insert(boundary, []).push(at) }
+    if ends.awaits_returned_message { last_inside[at] = at + 1 }
+  }
+
+  var is_inside = List<Bool>(), reach = -1
+  for at, last in last_inside {
+    is_inside.push(at <= reach)
+    reach = max(reach, last)
+  }
+
+  is_inside
+}
+
+// What may tie a piece to others.
+// - `strays`: its boundary lines that belong to no multipart of its own.
+// - `open_boundary`: its outermost boundary, if that isn't closed. A returned message's doesn't
+//   count, since many bounces quote the same post, often just in part.
+// - `awaits_returned_message`: whether it ends just where a returned message should begin.
+data LooseEnds {
+  strays: List<Delimiter> = [],
+  open_boundary: List<u8>? = none,
+  awaits_returned_message: Bool = false,
+}
+
+data Delimiter { boundary: [u8], is_closing: Bool }
+
+// This goes by lines and not by parts, since a piece may begin or end anywhere in a message.
+fn loose_ends(piece: [u8]) -> LooseEnds {
+  var ends = LooseEnds {}, times_open = Map<List<u8>, Int>()
+  starts = piece.lower_ascii().find_all_bytes("\ncontent-type")
+  for at in 0..=starts.size {
+    start = if at == 0 { 0 } else { starts[at - 1] + 1 }
+    section = piece[start..starts.get(at) else piece.size]
+    header = Headers.parse(section)
+    if boundary_in(header) is some(boundary) { times_open.increment(boundary) }
+
+    for line_end in section.find_all_bytes("\n--") {
+      readings = delimiters_named(section[line_end + 3..].cut('\n').0.trim_end())
+      if readings.first_where(one => (times_open.get(one.boundary) else 0) > 0) is some(own) {
+        if own.is_closing { times_open[own.boundary] -= 1 }
+      } else {
+        ends.strays.extend(readings)
+      }
+    }
+
+    ends.awaits_returned_message =
+      layout.is_returned_type(header.content_type()) and header.raw.size == section.size
+  }
+
+  if boundary_in(Headers.parse(piece)) is some(outermost) and times_open.get(outermost) != 0 {
+    ends.open_boundary = outermost
+  }
+
+  ends
+}
+
+fn boundary_in(header: Headers) -> List<u8>? {
+  boundary = try header.param_lossy("content-type", "boundary")
+  copy boundary.trim_end().bytes
+}
+
+// What a line may be if it has `name` after its "--". A boundary may itself end in "--".
+fn delimiters_named(name: [u8]) -> List<Delimiter> {
+  opening = Delimiter { boundary: name, is_closing: false }
+  boundary = name.strip_suffix("--") else return [opening]
+  [opening, Delimiter { boundary, is_closing: true }]
+}
