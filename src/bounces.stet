@@ -9,6 +9,7 @@ pub table Unreadable | message: Str {
   no_report          | "the message has no delivery report of its own"
   no_parts           | "the message's MIME boundary is missing, so its parts can't be found"
   tangled            | "the report can't be told from one in the returned message, so it wasn't read"
+  enclosed           | "the report may be inside an earlier message in the mailbox, so it wasn't read"
   bad_encoding       | "the report's transfer encoding is unknown or damaged"
 }
 
@@ -16,7 +17,10 @@ spec fn is_reading_of(report: Report, parsed: Report) -> Bool {
   report.recipients == parsed.recipients and parsed.problems.is_prefix_of(report.problems)
 }
 
-pub fn read(mail: [u8]) -> Report {
+// `is_enclosed` means that the mail was split off from inside another message in a mailbox.
+pub fn read(mail: [u8], is_enclosed: Bool = false) -> Report {
+  claim if is_enclosed { fails }
+
   // The records come from the bounce's own report and nowhere else, and no problem is dropped.
   spec whole = mime.parse(mail, mime.Limits {}).0
   claim if succeeds {
@@ -42,13 +46,15 @@ pub fn read(mail: [u8]) -> Report {
   if layout.is_tangled(message, part) { fail Unreadable.tangled }
 
   var report = reports.parse(report_text(mail, part), layout.is_cut_short(message, part))
+
+  // This comes last, so that other mail gets its usual complaint.
+  if is_enclosed { fail Unreadable.enclosed }
+
   if layout.report_count(message) > 1 { report.problems.push(:more_reports) }
   if may_hold_more_mail(mail, message) { report.problems.push(:more_mail) }
   report
 }
 
-// A mailbox file isn't split, because a returned message can begin with a "From " line too, and
-// would then be read as a bounce in its own right.
 fn may_hold_more_mail(mail: [u8], message: Part) -> Bool {
   if mail.starts_with("From ") and (mail.contains("\n\nFrom ") or mail.contains("\n\r\nFrom ")) {
     return true

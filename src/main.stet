@@ -11,13 +11,14 @@ import time { Date }
 import ./bounces
 import ./dates
 import ./folders
+import ./mailboxes { Message }
 import ./recipients { Recipient }
 import ./reports { Report, Summary }
 import ./tally { DropAfter, Event }
 
 // Reads RFC 3464 bounce emails, and writes a line of JSON for each recipient.
 data Options {
-  files: List<cli.FileOrDash>,  // saved bounces or folders of them, or else standard input
+  files: List<cli.FileOrDash>,  // saved bounces, mailboxes or folders, or else standard input
   tally: Bool,  // write a line for each subscriber instead, with advice on who to drop
   drop_after: DropAfter?,  // with --tally, the days of hard failures that it takes (default: 2)
   since: Date?,  // with --tally, ignore the records of earlier days
@@ -32,7 +33,7 @@ data Record { file: Text, recipient: format.Flat<Recipient>, report: Summary }
 
 Record is Json
 
-// A run exits with the highest code that any of its files earns.
+// A run exits with the highest code that any of its files or messages earns.
 table Exit     | code: u8 {
   read_in_full | 0
   bad_bounce   | 1
@@ -44,9 +45,9 @@ fn complain(exit: Exit, message: Str) -> u8 {
   io.report(exit.code, "dsn: {system.unquoted_line(message)}")
 }
 
-// Passes each bounce's name and bytes to `handle`, which returns the exit code that it earns. This
-// returns the highest code, and fails only if `handle` does.
-fn each_bounce<E>(files: [cli.FileOrDash], handle: fn(Str, [u8]) -> u8 fails E) -> u8 {
+// Passes each message to `handle`, which returns the exit code that it earns. This returns the
+// highest code, and fails only if `handle` does.
+fn each_bounce<E>(files: [cli.FileOrDash], handle: fn(Message) -> u8 fails E) -> u8 {
   if files.is_empty() { return each_bounce_at("-", none, handle) }
 
   var code = Exit.read_in_full.code
@@ -57,7 +58,7 @@ fn each_bounce<E>(files: [cli.FileOrDash], handle: fn(Str, [u8]) -> u8 fails E) 
   code
 }
 
-fn each_bounce_at<E>(name: Str, path: Path?, handle: fn(Str, [u8]) -> u8 fails E) -> u8 {
+fn each_bounce_at<E>(name: Str, path: Path?, handle: fn(Message) -> u8 fails E) -> u8 {
   mail = io.reader_or_stdin(path).read_all() catch e {
     if e.reason == :is_folder and path is some(folder) {
       return each_bounce_in(name, folder, handle)
@@ -66,10 +67,10 @@ fn each_bounce_at<E>(name: Str, path: Path?, handle: fn(Str, [u8]) -> u8 fails E
     return complain(:bad_file, e.unquoted())
   }
 
-  handle(name, mail)
+  each_message(name, mail, handle)
 }
 
-fn each_bounce_in<E>(name: Str, path: Path, handle: fn(Str, [u8]) -> u8 fails E) -> u8 {
+fn each_bounce_in<E>(name: Str, path: Path, handle: fn(Message) -> u8 fails E) -> u8 {
   folder = io.Folder.open_to_read(path) catch e { return complain(:bad_file, e.unquoted()) }
   listing = folders.list(folder)
 
@@ -81,15 +82,24 @@ fn each_bounce_in<E>(name: Str, path: Path, handle: fn(Str, [u8]) -> u8 fails E)
       continue
     }
 
-    code = max(code, handle("{name.trim_suffix("/")}/{file}", mail))
+    code = max(code, each_message("{name.trim_suffix("/")}/{file}", mail, handle))
   }
 
   code
 }
 
+fn each_message<E>(name: Str, file: [u8], handle: fn(Message) -> u8 fails E) -> u8 {
+  var code = Exit.read_in_full.code
+  for message in mailboxes.messages_in(name, file) { code = max(code, handle(message)) }
+  code
+}
+
 // Prints one bounce's records, and returns its exit code. It fails only if output is lost.
-fn print_bounce(name: Str, mail: [u8]) -> u8 {
-  report = bounces.read(mail) catch e { return complain(:bad_bounce, "{name}: {e.message}") }
+fn print_bounce(message: Message) -> u8 {
+  Message { name, mail, is_enclosed } = message
+  report = bounces.read(mail, is_enclosed) catch e {
+    return complain(:bad_bounce, "{name}: {e.message}")
+  }
 
   io.with_stdout(
     add => for recipient in report.recipients {
@@ -113,8 +123,12 @@ fn print_problems(name: Str, report: Report) -> u8 {
 }
 
 // Adds one bounce's records to `events`, and returns its exit code.
-fn collect_bounce(name: Str, mail: [u8], edit events: List<Event>) -> u8 {
-  report = bounces.read(mail) catch e { return complain(:bad_bounce, "{name}: {e.message}") }
+fn collect_bounce(message: Message, edit events: List<Event>) -> u8 {
+  Message { name, mail, is_enclosed } = message
+  report = bounces.read(mail, is_enclosed) catch e {
+    return complain(:bad_bounce, "{name}: {e.message}")
+  }
+
   code = print_problems(name, report)
   sent_at = dates.sent_at(mail) catch e {
     return complain(:bad_bounce, "{name}: {e.message}, so its records were left out")
@@ -127,7 +141,7 @@ fn collect_bounce(name: Str, mail: [u8], edit events: List<Event>) -> u8 {
 // Returns the exit code. It fails only if output is lost.
 fn print_tally(options: Options) -> u8 {
   var events = List<Event>()
-  code = each_bounce(options.files, (name, mail) => collect_bounce(name, mail, edit events))
+  code = each_bounce(options.files, message => collect_bounce(message, edit events))
   standings = tally.standings(events, options.drop_after else tally.usual_drop_after, options.since)
   io.with_stdout(add => for standing in standings { add("{json.encode(standing)}\n") })
   code

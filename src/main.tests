@@ -1,7 +1,7 @@
 // These tests run the real main on a simulated machine.
 import tasks
 import server/scenarios { CommandResult, main_host, run_command, start_command, write_file }
-import ./samples { bounce, note, returned }
+import ./samples { bounce, mailbox, mailbox_line, note, returned }
 
 const example: Str = embed "../examples/bounce.eml"
 
@@ -390,6 +390,167 @@ test "a bad value, or an option without --tally, gives exit code 2 and no output
   with_files([("a", on_december(1, [dead("ann")]))], () => {
     run = run_command("{arguments} a")
     expect run.exit_code == 2 and run.stdout == "" and run.stderr.contains(arguments.cut(' ').0)
+  })
+}
+
+// The record of `block(name, outcome, status, said)`.
+fn record(file: Str, name: Str, outcome: Str, status: Str, said: Str) -> Text {
+  class = if status.starts_with("5") { "permanent" } else { "temporary" }
+  "\{\"file\":\"{file}\",\"address\":\"{name}@x.org\","
+    + `"address_type":"rfc822","original_address":null,`
+    + "\"outcome\":\"{outcome}\",\"status\":\"{status}\",\"status_class\":\"{class}\","
+    + "\"explanation\":\"{said}\","
+    + `"explanation_type":"smtp","remote_mta":null,"last_attempt_date":null,`
+    + `"will_retry_until":null,"final_log_id":null,"warnings":[],"report":{"reporting_mta":null,`
+    + `"dsn_gateway":null,"received_from_mta":null,"original_envelope_id":null,`
+    + `"arrival_date":null}}`
+    + "\n"
+}
+
+fn dead_record(file: Str, name: Str) -> Text {
+  record(file, name, "failed", "5.1.1", "550 No such user")
+}
+
+const bob_delayed = block("bob", "delayed", "4.4.1", "451 Try later")
+const cy_full = block("cy", "failed", "5.2.2", "552 Mailbox full")
+const vacation = "From: eve@x.org\nDate: 2 Dec 2026 09:00 +0000\nSubject: Away\n\nI'm away.\n"
+
+test "a mailbox's bounces are numbered, in a file, in a folder or on standard input"
+    with scenarios {
+  (argument, name) = each(("box/a", "box/a"), ("box", "box/a"), ("", "-"))
+  messages = [
+    on_december(1, [dead("ann"), bob_delayed]),
+    on_december(2, [cy_full]),
+    dated(none, [dead("di")]),
+  ]
+  input = mailbox(messages).trim_suffix(each("", "\n")).replace("\n", each("\n", "\r\n"))
+  with_files([("box/a", input)], () => {
+    expect run_command(argument, input: input) == CommandResult {
+      stdout: dead_record("{name}#1", "ann")
+        + record("{name}#1", "bob", "delayed", "4.4.1", "451 Try later")
+        + record("{name}#2", "cy", "failed", "5.2.2", "552 Mailbox full")
+        + dead_record("{name}#3", "di"),
+    }
+  })
+}
+
+test "other mail in a mailbox is numbered and named, and the rest is still read" with scenarios {
+  messages = [on_december(1, [dead("ann")]), vacation, on_december(3, [dead("cy")])]
+  with_files([("a", mailbox(messages))], () => {
+    expect run_command("a") == CommandResult {
+      exit_code: 1,
+      stdout: dead_record("a#1", "ann") + dead_record("a#3", "cy"),
+      stderr: "dsn: a#2: the message has no delivery report of its own\n",
+    }
+  })
+}
+
+test "a mailbox with one message keeps its name, and each file's numbers start at 1"
+    with scenarios {
+  prose = "delivered.\nFrom now on, we won't retry.\n\n>From here, it looks permanent.\n"
+  one = mailbox([on_december(1, [dead("ann")]).replace("delivered.\n", prose)])
+  two = mailbox([on_december(1, [dead("bob")]), on_december(2, [dead("cy")])])
+  with_files([("one", one), ("two", two)], () => {
+    expect run_command("one two") == CommandResult {
+      stdout: dead_record("one", "ann") + dead_record("two#1", "bob") + dead_record("two#2", "cy"),
+    }
+  })
+}
+
+test "a file that doesn't begin with a From line isn't split" with scenarios {
+  joined = on_december(1, [dead("ann")]) + "\n" + mailbox([on_december(2, [cy_full])])
+  with_files([("a", joined)], () => {
+    expect run_command("a") == CommandResult {
+      exit_code: 1,
+      stdout: dead_record("a", "ann"),
+      stderr: "dsn: a: the file may hold more than one message, and only the first was read\n",
+    }
+  })
+}
+
+test "a tally takes each message in a mailbox on its own Date" with scenarios {
+  december = mailbox([
+    on_december(1, [dead("ann"), dead("di")]),
+    on_december(8, [dead("ann"), dead("di"), cy_full]),
+    on_december(8, [cy_full]),
+    on_december(9, [block("di", "delivered", "2.0.0", "250 OK")]),
+  ])
+
+  with_files([("box/dec", december), ("box/later", on_december(2, [cy_full, bob_delayed]))], () => {
+    expect run_command("--tally box") == CommandResult {
+      stdout: line("ann", "drop", [2, 0, 0, 0, 0], seen("box/dec#2", 8))
+        + line("bob", "keep", [0, 0, 0, 0, 1], seen("box/later", 2, "4.4.1", "451 Try later"))
+        + line("cy", "watch", [0, 2, 0, 0, 0], seen("box/dec#2", 8, "5.2.2", "552 Mailbox full"))
+        + line("di", "keep", [0, 0, 0, 0, 0], "null"),
+    }
+  })
+}
+
+test "a message with no Date gets none from its From line or its neighbors" with scenarios {
+  messages = [on_december(1, [dead("ann")]), dated(none, [dead("ann")]), on_december(8, [cy_full])]
+  with_files([("a", mailbox(messages))], () => {
+    expect run_command("--tally a") == CommandResult {
+      exit_code: 1,
+      stdout: line("ann", "watch", [1, 0, 0, 0, 0], seen("a#1", 1))
+        + line("cy", "watch", [0, 1, 0, 0, 0], seen("a#3", 8, "5.2.2", "552 Mailbox full")),
+      stderr: "dsn: a#2: the message has no Date, so its records were left out\n",
+    }
+  })
+}
+
+test "a returned bounce with an unquoted From line is refused, and never tallied" with scenarios {
+  original = mailbox([on_december(1, [dead("ann"), dead("cy")]), vacation])
+  outer = dated("8 Dec 2026 09:00 +0000", [dead("ann")], original)
+  stderr =
+    "dsn: a#2: the report may be inside an earlier message in the mailbox, so it wasn't read\n"
+      + "dsn: a#3: the message has no delivery report of its own\n"
+  with_files([("a", mailbox([outer, on_december(9, [dead("di")])]))], () => {
+    expect run_command("a") == CommandResult {
+      exit_code: 1,
+      stdout: dead_record("a#1", "ann") + dead_record("a#4", "di"),
+      stderr,
+    }
+
+    expect run_command("--tally a") == CommandResult {
+      exit_code: 1,
+      stdout: line("ann", "watch", [1, 0, 0, 0, 0], seen("a#1", 8))
+        + line("di", "watch", [1, 0, 0, 0, 0], seen("a#4", 9)),
+      stderr,
+    }
+  })
+}
+
+const ann_dead = on_december(1, [dead("ann")])
+
+// Mail that a mailbox may hold, much of it with the same boundary.
+table Saved  | text: Str {
+  failure    | ann_dead
+  later      | on_december(8, [dead("ann"), bob_delayed])
+  delivery   | on_december(2, [block("ann", "delivered", "2.0.0")])
+  undated    | dated(none, [dead("ann")])
+  partial    | on_december(3, ["hm\n", cy_full])
+  nested     | dated("4 Dec 2026 09:00 +0000", [cy_full], ">{mailbox_line}{ann_dead}")
+  unreported | bounce("b", [note, returned(ann_dead)])
+  unclosed   | ann_dead.cut_text("News.").0 + "Ne\n"
+  cut_short  | ann_dead.cut_text("Diagnostic-Code").0
+  reply      | vacation
+  empty      | ""
+}
+
+test "a mailbox gives just what its messages do in files of their own" (
+  first: Saved,
+  second: Saved,
+  others: List<Saved>,
+  is_tally: Bool,
+  line_ends_in_cr: Bool,
+) with scenarios {
+  end = if line_ends_in_cr { "\r\n" } else { "\n" }
+  messages = ([first, second] + others).map(saved => copy saved.text)
+  names = List.filled_by(messages.size, at => "a#{at + 1}")
+  option = if is_tally { "--tally" } else { "" }
+  with_files([("a", mailbox(messages).replace("\n", end))], () => {
+    for at, name in names { write_file(name, messages[at].replace("\n", end)) }
+    expect run_command("{option} a") == run_command("{option} {names.join(" ")}")
   })
 }
 
