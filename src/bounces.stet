@@ -51,17 +51,33 @@ pub fn read(mail: [u8], is_enclosed: Bool = false) -> Report {
   if is_enclosed { fail Unreadable.enclosed }
 
   if layout.report_count(message) > 1 { report.problems.push(:more_reports) }
-  if may_hold_more_mail(mail, message) { report.problems.push(:more_mail) }
+  if may_hold_more_mail(mail, message, part) { report.problems.push(:more_mail) }
   report
 }
 
-fn may_hold_more_mail(mail: [u8], message: Part) -> Bool {
-  if mail.starts_with("From ") and (mail.contains("\n\nFrom ") or mail.contains("\n\r\nFrom ")) {
-    return true
+fn may_hold_more_mail(mail: [u8], message: Part, report: Part) -> Bool {
+  last = message.parts.last() else return false
+
+  // With no closing boundary, the last part takes in whatever was appended to the mailbox.
+  may_end_at = if last.end == message.end { report.end } else { last.end }
+  (mail.starts_with("From ") and has_joined_message(mail[may_end_at..]))
+    or mail[last.end..].lower_ascii().contains("\ncontent-type:")
+}
+
+// Whether a mailbox's next message seems to be here, for want of an empty line ahead of it. After a
+// write that was cut short, its "From " may even be in mid-line.
+fn has_joined_message(text: [u8]) -> Bool {
+  var follows_from_line = false, has_seen_from = false
+  for line in text.split('\n') {
+    if follows_from_line and layout.header_field_name(line) is not none { return true }
+    if has_seen_from and line.lower_ascii().contains("delivery-status") { return true }
+
+    follows_from_line = line.starts_with("From ")
+    is_quoted = line.starts_with(">") and line.trim_start_chars(">").starts_with("From ")
+    if line.contains("From ") and not is_quoted { has_seen_from = true }
   }
 
-  last = message.parts.last() else return false
-  mail[last.end..].lower_ascii().contains("\ncontent-type:")
+  false
 }
 
 // If no blank line follows the part's header, the report begins in what was read as more of it.

@@ -294,6 +294,32 @@ test "only a file's first message is read, and that's a problem" {
   expect found.problems == [:more_mail]
 }
 
+test "a mailbox's message with no empty line ahead of it is noticed" {
+  unclosed = nested.trim_suffix("--b--\n").trim_end()
+  second = bounce("c", [note, report("second")])
+  joined = each(
+    "{nested}{mailbox_line}Subject: failure notice\n\nIt failed.\n",
+    "{nested}{mailbox_line}{second.replace("Content-Type:", "Content-Type :")}",
+    "{unclosed}\n{mailbox_line}Subject: failure notice\n\nIt failed.\n",
+    "{unclosed}\n{mailbox_line}{second}",
+    "{unclosed}\n<p>{mailbox_line}{second.upper_ascii()}",
+  )
+  found = read((mailbox_line + joined).replace("\n", each("\n", "\r\n")))
+  expect found.recipients.map(recipient => recipient.address) == ["outer"]
+  expect found.problems == [:more_mail]
+}
+
+test "prose and quoted From lines aren't taken for another message, even in an unclosed bounce" {
+  inner = bounce("in", [note, report("inner")])
+  original = each(
+    "Subject: From Ann\nTo: bob\n\nHello.\nFrom now on, we meet on Fridays.\n",
+    ">{mailbox_line}{inner}",
+    ">>{mailbox_line}{inner}",
+  )
+  mail = bounce("b", ["{note}From now on, we won't retry.\n", report("outer"), returned(original)])
+  expect read(mailbox_line + mail.trim_suffix(each("", "--b--\n"))).problems.is_empty()
+}
+
 test "a second report isn't read, and that's a problem" {
   found = read(bounce("b", [note, report("ann"), report("bob")]))
   expect found.recipients.map(recipient => recipient.address) == ["ann"]

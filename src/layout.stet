@@ -174,7 +174,7 @@ pub fn has_prose_ahead_of_type(mail: [u8]) -> Bool {
 const indents = ascii_set(" \t")
 
 // A name in a mail's header may have any visible character (RFC 5322, section 2.2).
-fn header_field_name(line: [u8]) -> [u8]? {
+pub fn header_field_name(line: [u8]) -> [u8]? {
   (before, some(_)) = line.cut(':') else return none
   name = before.trim_end_chars(indents)
   if not name.is_empty() and name.all(c => c is '!'..='~') { name } else { none }

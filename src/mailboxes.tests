@@ -1,3 +1,6 @@
+import ./bounces
+import ./samples { bounce, mailbox, mailbox_line, multipart, note, report, returned }
+
 fn contents(file: Str) -> List<(Text, Text)> {
   messages_in("box", file).map(message => (message.name, message.mail.utf8_lossy()))
 }
@@ -38,4 +41,74 @@ test "a mailbox is split as a plain model splits it" (lines: List<Line>) {
 
   file = "From a\n" + lines.map(line => line.text).join("")
   expect contents(file).map(message => message.1) == expected
+}
+
+// The addresses in a mailbox's records, and whether any of its messages has a problem.
+fn reading(file: Str) -> (List<Text>, Bool) {
+  var addresses = List<Text>(), is_told = false
+  for message in messages_in("box", file) {
+    found = bounces.read(message.mail, message.is_enclosed) catch _ {
+      is_told = true
+      continue
+    }
+
+    addresses.append(found.recipients.map(recipient => recipient.address))
+    if not found.problems.is_empty() { is_told = true }
+  }
+
+  (addresses, is_told)
+}
+
+fn bounce_for(address: Str, boundary: Str, original: Str = "From: list@x.org\n\nNews.\n") -> Text {
+  bounce(boundary, [note, report(address), returned(original)])
+}
+
+test "wherever a bounce is cut, it and the next are each read once or there's a problem" {
+  gap = each("", "\n", "\n\n")
+  second = mailbox([bounce_for("bob", each("b", "c"))])
+  plain = bounce_for("ann", "b")
+  first = each(plain, multipart("mixed", "m", [plain.cut('\n').1 else panic("no From"), note]))
+  for size in 0..=first.size {
+    (addresses, is_told) = reading(mailbox_line + first[..size] + gap + second)
+    expected: List<Text> = if first[..size].contains("ann") { ["ann", "bob"] } else { ["bob"] }
+    expect addresses == expected or is_told
+  }
+}
+
+test "wherever a bounce is cut, a returned one that begins with a From line isn't read" {
+  original = mailbox_line + bounce_for("inner", each("b", "in"))
+  outer = each(bounce_for("outer", "b", original), bounce("b", [note, returned(original)]))
+  for size in 0..=outer.size { expect not reading(mailbox([outer[..size]])).0.has("inner") }
+}
+
+// One bounce, in a chain where each returns the one before it, behind a From line.
+data Layer {
+  boundary: Boundary,
+  has_report: Bool,
+  is_labeled: Bool,
+  has_preface: Bool,
+  is_twice: Bool,
+}
+
+type Boundary = a | b
+
+fn Layer.around(self, original: Str, address: Str) -> Text {
+  var parts: List<Text> = if @has_report { [note, report(address)] } else { [note] }
+  preface = if @has_preface { "Subject: Fwd\n\nFrom what I see, it failed.\n\n" } else { "" }
+  others: List<Text> = if @is_twice { [bounce_for("inner", @boundary.name)] } else { [] }
+  label = if @is_labeled { "message/rfc822" } else { "text/plain" }
+  parts.push(returned(preface + mailbox(others + [copy original]), label))
+  bounce(@boundary.name, parts)
+}
+
+test "only the outermost reports are read, however unquoted mailboxes are nested" (
+  outer: Layer,
+  inner: List<Layer>,
+) {
+  var original = bounce_for("inner", "a")
+  for layer in inner { original = layer.around(original, "inner") }
+
+  file = mailbox([bounce_for("ann", "a"), outer.around(original, "outer"), bounce_for("bob", "a")])
+  expected: List<Text> = if outer.has_report { ["ann", "outer", "bob"] } else { ["ann", "bob"] }
+  expect reading(file.replace("\n", each("\n", "\r\n"))) == (expected, true)
 }
