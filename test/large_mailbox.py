@@ -1,0 +1,77 @@
+#!/usr/bin/env python3
+"""Reads mailboxes of 30,000 bounces, and a few awkward ones, with the built $PROGRAM."""
+import datetime
+import json
+import os
+import subprocess
+import time
+
+COUNT = 30_000
+FROM_LINE = "From MAILER-DAEMON Thu Dec 31 09:00:00 2026\n"
+POST = "From: list@x.org\n\n" + "This is one line of the list's news.\n" * 50
+
+
+def bounce(number, returned=POST, is_closed=True):
+    day = datetime.date(2026, 12, 1 + number % 31)
+    return (
+        f"Date: {day:%d %b %Y} 09:00 +0000\n"
+        f"Content-Type: multipart/report; boundary=b{number}\n\n"
+        f"--b{number}\nContent-Type: message/delivery-status\n\n"
+        f"Final-Recipient: rfc822; {number % 20_000}@x.org\nAction: failed\nStatus: 5.1.1\n\n"
+        f"--b{number}\nContent-Type: message/rfc822\n\n{returned}\n"
+    ) + (f"--b{number}--\n" if is_closed else "")
+
+
+def mailbox(messages):
+    return "".join(f"{FROM_LINE}{message}\n" for message in messages)
+
+
+def save(path, text):
+    with open(path, "w") as file:
+        file.write(text)
+
+
+def run(title, *arguments, problems=0):
+    started = time.monotonic()
+    done = subprocess.run([os.environ["PROGRAM"], *arguments], capture_output=True)
+    print(f"{title}: {time.monotonic() - started:.1f} s")
+    assert done.returncode == min(problems, 1), (title, done.returncode, done.stderr[:500])
+    assert len(done.stderr.splitlines()) == problems, (title, done.stderr[:500])
+    return [json.loads(line) for line in done.stdout.splitlines()]
+
+
+def files_in(title, text, problems=0):
+    save("awkward", text)
+    return [record["file"] for record in run(title, "awkward", problems=problems)]
+
+
+bounces = [bounce(number) for number in range(COUNT)]
+save("month", mailbox(bounces))
+os.mkdir("box")
+for number, mail in enumerate(bounces):
+    save(f"box/{number + 1:05}", mail)
+
+expected = run("a folder", "box")
+assert len(expected) == COUNT
+for number, record in enumerate(expected):
+    record["file"] = f"month#{number + 1}"
+assert run("a mailbox", "month") == expected
+
+expected = run("a folder, tallied", "--tally", "box")
+assert [line["advice"] for line in expected].count("drop") == 10_000
+for line in expected:
+    line["evidence"]["file"] = f"month#{int(line['evidence']['file'][4:])}"
+assert run("a mailbox, tallied", "--tally", "month") == expected
+
+names = [f"awkward#{number + 1}" for number in range(COUNT)]
+unclosed = [bounce(number, POST + "-- \nThe list\n", is_closed=False) for number in range(COUNT)]
+assert files_in("no bounce is closed", mailbox(unclosed)) == names
+
+returning = mailbox([bounce(COUNT, mailbox(bounces))])
+assert files_in("a bounce returns the whole mailbox", returning, problems=COUNT) == names[:1]
+
+closings = "".join(f"--b{number}--\n" for number in reversed(range(COUNT)))
+assert files_in("deep nesting", mailbox(unclosed) + closings, problems=COUNT - 1) == names[:1]
+
+quoting = POST + "Content-Type: a/b; boundary=c\n" * 200_000 + "--d\n" * 500_000
+assert files_in("many boundaries", mailbox([bounce(0, quoting), bounce(1)])) == names[:2]
