@@ -12,9 +12,11 @@ pub fn messages_in(name: Str, file: [u8]) -> List<Message> {
   if not file.starts_with("From ") { return [Message { name, mail: file }] }
 
   pieces = split(file)
+  if pieces.size == 1 { return [Message { name, mail: without_separator(file) }] }
+
   enclosed = enclosures.find(pieces)
   List.filled_by(pieces.size, at => Message {
-    name: if pieces.size == 1 { copy name } else { "{name}#{at + 1}" },
+    name: "{name}#{at + 1}",
     mail: without_separator(pieces[at]),
     is_enclosed: enclosed[at],
   })
