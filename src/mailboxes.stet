@@ -7,13 +7,49 @@ import ./enclosures
 // earlier message, such as the mail that a bounce returns.
 pub data Message { name: Text, mail: [u8], is_enclosed: Bool = false }
 
-// A file that isn't a mailbox is one message.
+// Whether a "From " line that follows an empty line begins at this offset.
+spec fn is_separated(file: [u8], at: Int) -> Bool {
+  0 <= at < file.size
+    and file[at..].starts_with("From ")
+    and (file[..at].ends_with("\n\n") or file[..at].ends_with("\n\r\n"))
+}
+
+// Whether these are the file's start, the start of each further message in order, and its end.
+spec fn are_edges_of(edges: [Int], file: [u8]) -> Bool {
+  edges.size >= 2
+    and edges[0] == 0
+    and edges[edges.size - 1] == file.size
+    and (every edge in edges { 0 <= edge <= file.size })
+    and (every at in 1..edges.size { edges[at - 1] < edges[at] })
+    and every at in 1..file.size { edges.has(at) == is_separated(file, at) }
+}
+
+// Whether the mail is all of the piece, apart from an empty line at its end.
+spec fn is_mail_in(mail: [u8], piece: [u8]) -> Bool {
+  if piece.ends_with("\n\n") { return mail + "\n".bytes == piece }
+  if piece.ends_with("\n\r\n") { mail + "\r\n".bytes == piece } else { mail == piece }
+}
+
 pub fn messages_in(name: Str, file: [u8]) -> List<Message> {
+  // Each of a mailbox's messages comes out once, in order and as written. Any other file is one.
+  claim if file.starts_with("From ") {
+    are_edges_of(edges_of(file), file)
+      and result.size == edges_of(file).size - 1
+      and every at, message in result {
+        is_mail_in(message.mail, file[edges_of(file)[at]..edges_of(file)[at + 1]])
+      }
+  } else {
+    result.size == 1 and result[0].mail == file
+  }
+
+  claim if result.size == 1 { result[0].name == name and not result[0].is_enclosed }
+
   if not file.starts_with("From ") { return [Message { name, mail: file }] }
 
-  pieces = split(file)
-  if pieces.size == 1 { return [Message { name, mail: without_separator(file) }] }
+  edges = edges_of(file)
+  if edges.size == 2 { return [Message { name, mail: without_separator(file) }] }
 
+  pieces = List.filled_by(edges.size - 1, at => file[edges[at]..edges[at + 1]])
   enclosed = enclosures.find(pieces)
   List.filled_by(pieces.size, at => Message {
     name: "{name}#{at + 1}",
@@ -22,22 +58,42 @@ pub fn messages_in(name: Str, file: [u8]) -> List<Message> {
   })
 }
 
-// Each piece has its "From " line, and the empty line that ends it.
-fn split(mailbox: [u8]) -> List<[u8]> {
-  var pieces = List<[u8]>(), start = 0
-  for line_end in mailbox.find_all_bytes("\nFrom ") {
-    piece = mailbox[start..line_end + 1]
-    if piece.ends_with("\n\n") or piece.ends_with("\n\r\n") {
-      pieces.push(piece)
-      start = line_end + 1
-    }
+fn edges_of(mailbox: [u8]) -> List<Int> {
+  claim if mailbox.size > 0 { are_edges_of(result, mailbox) }
+
+  var edges: List<Int> = [0], searched = 0
+  while next_from_line(mailbox, searched) is some(start) {
+    invariant 0 <= searched <= mailbox.size and (searched < mailbox.size or searched == 0)
+    invariant edges.size > 0 and edges[0] == 0 and every edge in edges { 0 <= edge <= searched }
+    invariant every at in 1..edges.size { edges[at - 1] < edges[at] }
+    invariant every at in 1..=searched { edges.has(at) == is_separated(mailbox, at) }
+
+    before = mailbox[..start]
+    if before.ends_with("\n\n") or before.ends_with("\n\r\n") { edges.push(start) }
+    searched = start
   }
 
-  pieces.push(mailbox[start..])
-  pieces
+  edges.push(mailbox.size)
+  edges
+}
+
+// Finds the first line that starts with "From " and begins later than `after`.
+fn next_from_line(mailbox: [u8], after: Int) -> Int? {
+  require 0 <= after <= mailbox.size
+  claim if result is some(start) {
+    after < start < mailbox.size and mailbox[start..].starts_with("From ")
+  }
+
+  claim every at in after + 1..(result else mailbox.size) { not is_separated(mailbox, at) } by {
+    prove if is_separated(mailbox, at) { appears_at(mailbox[after..], "\nFrom ", at - 1 - after) }
+  }
+
+  after + (try mailbox[after..].find_bytes("\nFrom ")) + 1
 }
 
 fn without_separator(piece: [u8]) -> [u8] {
+  claim is_mail_in(result, piece)
+
   if piece.ends_with("\n\n") { return piece[..piece.size - 1] }
   if piece.ends_with("\n\r\n") { piece[..piece.size - 2] } else { piece }
 }
