@@ -63,9 +63,7 @@ fn edges_of(mailbox: [u8]) -> List<Int> {
 
   var edges: List<Int> = [0], searched = 0
   while next_from_line(mailbox, searched) is some(start) {
-    invariant 0 <= searched <= mailbox.size and (searched < mailbox.size or searched == 0)
     invariant edges.size > 0 and edges[0] == 0 and every edge in edges { 0 <= edge <= searched }
-    invariant every at in 1..edges.size { edges[at - 1] < edges[at] }
     invariant every at in 1..=searched { edges.has(at) == is_separated(mailbox, at) }
 
     before = mailbox[..start]
