@@ -5,7 +5,7 @@ each recipient. It reads only the bounce's own report, never one inside the retu
 `--tally`, it says who to drop from a mailing list.
 
     stet release -o out/dsn             # builds it
-    out/dsn examples/bounce.eml         # takes any number of files, with one bounce in each
+    out/dsn examples/bounce.eml         # takes any number of files, each a bounce or a mailbox
     out/dsn < examples/bounce.eml       # reads standard input if there's no file, or for -
     out/dsn examples/box                # reads every file beneath a folder
 
@@ -72,6 +72,27 @@ Every key is always there, and is null if the report doesn't give it.
 
 Problems go to standard error with the file's name, and the other files are still read.
 
+## Mailboxes
+A file that begins with `From ` is a mailbox (mbox), whether it's named, found in a folder or given on
+standard input. Each further message begins at a line that starts with `From ` and follows an empty
+line. Lines may end in LF or CR LF. A line such as `>From here` begins nothing, and stays as written.
+
+The messages are read in order, each as if it had a file of its own, with its own problems and its own
+Date. Other mail, such as a vacation reply, gets the usual complaint, and the rest are still read. The
+exit code is the highest that any message earns.
+
+If there are several, each is called by the file's name, `#` and its number from 1, such as
+`bounces.mbox#2` or `-#2`, in records, evidence and problems. Messages with no report are numbered too.
+A mailbox with one message keeps its plain name.
+
+Your server should write `>From ` for a message's own lines that start with `From `, and put an empty
+line between messages. If it doesn't:
+- A bounce is split at such a line, and each piece is numbered. A report in a later piece may be a
+  returned one, so it's refused, with exit code 1. The signs of that are that the `From ` line is the
+  first in a part that's labeled as a returned message, or that the bounce's boundary comes again
+  further on.
+- A message with no empty line ahead of it isn't read, and the one before it gets exit code 1.
+
 ## Who to drop
 `--tally` writes one line for each subscriber in place of the records, in byte order of address:
 
@@ -130,9 +151,13 @@ Both need `--tally`.
   and declares it in a garbled way.
 - A report that isn't the first or second part, or whose MIME boundary is missing.
 - A second report in the same bounce. It may be a returned message, so it's skipped, with exit code 1.
-- Mailbox (mbox) files. Only the first message is read, so save each bounce in its own file.
+- Noticing every returned bounce that has an unquoted `From ` line in a mailbox. With neither of the
+  two signs above, it looks just like the next message, and is read as one. That takes an outer
+  bounce that's only prose, or that's cut short, or whose boundary an unclosed inner one shares.
+- Other ways to split a mailbox, such as by Content-Length.
 - Noticing every second bounce in a file. A missing closing boundary alone is no problem, so a second
-  bounce after an unclosed one may be missed, with exit code 0, unless the file is a mailbox.
+  bounce after an unclosed one may be missed, with exit code 0, unless it's in a mailbox and has its
+  `From ` line.
 - Telling whose every field is when recipients run together. A status, date or explanation that's
   written ahead of someone's address goes to the recipient above, if they have none. And a neighbor
   with no Action, as in a report that's cut short, may be taken for more of the same person.
@@ -160,7 +185,8 @@ of the rules in NOTES.md.
 - Only tested: Splitting the mail into parts, which extra/mime does. Getting the report's text from
   its part, including what's in the part's header. Noticing a pasted message that shares the
   bounce's boundary or header. That goes by the signs in NOTES.md, and "What's left out" says
-  what they miss.
+  what they miss. Noticing that a mailbox's message is inside an earlier one, though it's proved
+  that reading one that's marked so gives no records.
 
 **2. Delayed is never failed**
 - Proved: A record is `failed` only if the report's text has a block with that address, in which
@@ -209,6 +235,17 @@ of the rules in NOTES.md.
   repeated, have the same subscribers, with the same `days` and `advice`.
 - Only tested: Gathering those records from the files.
 
+**8. Each bounce in a mailbox is read once**
+- Proved: A mailbox is split at every `From ` line that follows an empty line, and nowhere else. Each
+  piece is one message, in order and as written, apart from an empty line at its end. Any other file
+  is one message, unchanged.
+- Only tested: Passing each message on to be read, and numbering it. Noticing a message that has no
+  empty line ahead of it.
+
+**9. A mailbox tallies as its bounces do**
+- Only tested: Generated mailboxes give the same records, tally, problems and exit code as their
+  messages do in files of their own. That takes a server that writes them as "Mailboxes" says.
+
 Rules 6 and 7 are proved from the records and their times to the tally's lines, in the terms of
 src/counting.stet. Rules 2 to 5 are proved from the report's decoded text to its records. The terms
 that their claims use are in src/syntax.stet, src/grouping.stet and src/layout.stet, apart from the
@@ -221,5 +258,6 @@ header, and chains of bounces check that only the outermost report is read. Ther
 damaged input, bounces cut at any place, stray lines in a header, names, routes, folds and comments
 in an address, where an explanation ends, the JSON, good and bad files in every order, a report on
 100,000 recipients and a bounce of 50 MB. A tally is compared with a plain model, and is run on a
-folder of 30,000 files. Each file is held in memory while it's read, and a tally keeps a summary of
-every record, which takes about 650 MB for a million short ones.
+folder of 30,000 files and a mailbox of as many. Each file is held in memory while it's read, even a
+whole mailbox, and a tally keeps a summary of every record, which takes about 650 MB for a million
+short ones.
