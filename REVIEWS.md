@@ -1,0 +1,115 @@
+# Reviews
+
+## 2027-01-06, at 1d8c1cb
+Four bugs were found. The first three need a mailbox with a damaged or sloppy message in it.
+
+**Tried, and right:** 300 generated mailboxes against a separate model of the tally, with ties, zones,
+mixed line endings, shared boundaries and unclosed bounces. 40,000 mangled mailboxes, with no panic.
+A mailbox of 30,000 bounces (1 s), one of 4.5 GB by name and by pipe (8 and 10 s), and floods of
+`From ` lines, types, boundaries and comments. Folders with links, pipes and odd names, bad options, a
+full disk, and the program piped into itself.
+
+**Also tried:** a bounce cut at every byte with another appended, bounces inside bounces, and odd
+Dates, addresses and boundaries. Those gave what's below.
+
+The inputs use these shell functions, with the built program as `dsn`. `bounce NAME DAY [ACTION STATUS]`
+writes a well-formed bounce as a mailbox holds it, and `opening` is the same up to its returned message.
+
+```sh
+from() { printf 'From MAILER-DAEMON Tue Dec  8 09:00:00 2026\n'; }
+opening() {
+  from
+  printf '%s\n' "Received: by mx.x.org" "Date: $2 Dec 2026 09:00 +0000" "From: daemon@x.org" \
+    "Content-Type: multipart/report; boundary=$1$2" "" \
+    "--$1$2" "Content-Type: message/delivery-status" "" \
+    "Final-Recipient: rfc822; $1@x.org" "Action: ${3:-failed}" "Status: ${4:-5.1.1}" "" \
+    "--$1$2" "Content-Type: message/rfc822" ""
+}
+bounce() { opening "$@"; printf '%s\n' "From: list@x.org" "" "News." "-- " "The list" "--$1$2--" ""; }
+```
+
+### Bug 1: Other mail gets good bounces refused, and the wrong people are dropped
+```sh
+{ bounce ann 1; bounce ann 2
+  from; printf 'Content-Type: multipart/alternative; boundary=P\n\nI am away.\n\n'
+  bounce ann 3 delivered 2.0.0; bounce bob 4; bounce bob 5
+  from; printf 'Subject: failure\n\nWe could not deliver this:\n\n--P\n\nNews.\n--P--\n\n'
+} | dsn --tally
+```
+A vacation reply has copied a post's Content-Type, and a later notice quotes that post's body. Every
+message has its `From ` line and an empty line ahead of it, and there's no other `From ` line.
+
+- **Right:** Ann is `keep` and Bob is `drop`, as they are when the messages are in separate files. That's
+  rule 9, and the ticket says that after other mail "the rest are still read".
+- **Seen:** Ann is `drop`, and Bob has no line. Messages 4 to 6 "may be inside an earlier message". The
+  exit code is 1, which the vacation reply earns anyway. With 30,000 good bounces between those two
+  messages, all 30,000 are refused, and the tally is empty.
+
+NOTES.md describes this sign, but not that it can break rule 9. These do the same:
+- One message with `Content-Type: text/plain; boundary=""`, and no notice. Every bounce is refused from
+  there to the last whose returned post has a `-- ` signature line. The same goes for an
+  unclosed `boundary="--"` with a later `----` line.
+- A bounce with no closing boundary, whose body someone later forwards inline.
+- A bounce that ends where its returned message would begin, which costs the next message:
+  `{ bounce ann 1; bounce ann 2; opening cy 2; bounce ann 3 delivered 2.0.0; } | dsn --tally` drops
+  Ann. In separate files she's `keep`, with exit code 0.
+
+### Bug 2: After a write that was cut short, a bounce is lost or misdated with exit code 0
+```sh
+# a. The cut is in a quoted line of the returned message.
+{ opening ann 1; printf 'From: list@x.org\n\n>From the edi'; bounce bob 2; } | dsn
+# b. The cut is in a header field, ahead of the From field.
+{ from; printf 'Received: by mx.x'; bounce bob 2; } | dsn
+# c. The same, with the Date already written.
+{ from; printf 'Date: 1 Dec 2026 09:00 +0000\nMessage-ID: <4F'; bounce ann 5; bounce ann 5; } | dsn --tally
+```
+- **Right:** Exit code 1 for each. Rule 8 says that each bounce is read or I'm told, and README.md says
+  that the message before one with no empty line "gets exit code 1". In c, Ann failed on just one day,
+  so rule 6 rules out `drop`.
+- **Seen:** Exit code 0, and nothing on standard error. In a, Bob has no record. In b, nothing tells of
+  the first bounce. In c, Ann is `drop` with two hard days, and one of them is the lost bounce's Date.
+
+### Bug 3: A returned bounce is read as a real one, in more cases than README.md admits
+```sh
+# a. The outer bounce is whole, and returns the message after its closing boundary.
+{ opening ann 2 | head -n 12; printf -- '--ann2--\n\nThe original follows.\n\n'; bounce carol 1; } | dsn
+# b. The outer bounce has all its boundary lines, but doesn't declare the boundary.
+{ opening ann 2 | sed 's/; boundary=.*//'; printf 'Subject: Fwd\n\nSee this:\n\n'; bounce carol 1
+  echo --ann2--; } | dsn
+# c. The outer bounce is well formed, and its boundary looks like an encoded word.
+{ opening ann 2; printf 'Subject: Fwd\n\nSee this:\n\n'; bounce carol 1; echo --ann2--; } |
+  sed 's/=ann2/="=?utf-8?q?a?="/; s/^--ann2/--=?utf-8?q?a?=/' | dsn
+```
+- **Right:** No record for Carol, by SPEC.md and rule 1. README.md says that a miss takes an outer bounce
+  that's only prose, is cut short or shares its boundary, and these are none of those. In b and c, the
+  boundary "comes again further on". But a looks just like two messages, so it may only be possible to
+  admit it.
+- **Seen:** Carol is `failed`, as `-#2`. The exit code is 0 in a and c, and in b the only complaint is
+  about `-#1`. A boundary that ends in a space does the same as c.
+
+### Bug 4: A valid Date is unreadable if its comment has an escaped parenthesis
+```sh
+bounce ann 1 | sed 's/+0000/+0000 (a \\( b)/' | dsn --tally
+```
+- **Right:** Ann is `watch`, with exit code 0, since RFC 5322 allows `\(` in a comment.
+- **Seen:** "the message's Date can't be read", and Ann has no line. This one is minor.
+
+### For the owner to decide
+README.md or NOTES.md admits each of these. Each was tried, and could hurt.
+1. **A returned bounce with an unquoted `From ` line counts as real** if the outer one is only prose, has
+   no closing boundary, or shares its boundary with an unclosed inner one. The last two exit 0. Does
+   your server write `>From `? If so, this and bug 3 can't happen, and the refusals in bug 1 protect
+   you from nothing.
+2. **A second bounce after an unclosed one is lost with exit code 0** if the file doesn't begin with
+   `From `. That includes a mailbox that an editor saved with a byte order mark.
+3. **A pasted bounce with no From** that directly follows a notice's header is read, with exit code 0.
+4. **A neighbor with no Action can be dropped.** If Ann's lone Original-Recipient touches failed Bob's
+   fields, it's taken for his, with no warning, and the tally gives Ann his hard day.
+5. **A recipient who's indented under an explanation** gets no record, with exit code 0. An indented
+   Will-Retry-Until there leaves `Action: failed` as `failed`.
+6. **Some addresses can't match a list, and have no warning:** `ann+2Blist@x.org`, `\x{17E}a@x.org`,
+   `ann@x.org;`, `mailto:ann@x.org`, and what's left of `rfc822;rfc822;ann@x.org`. Each is tallied as a
+   subscriber of its own.
+
+You've already settled that an undated delivery cancels nothing, and that a future Date is believed.
+Both work as you said.
