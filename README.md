@@ -175,18 +175,21 @@ Both need `--tally`.
 The proofs hold for every input, on runs that don't crash or run out of memory. The numbers are those
 of the rules in NOTES.md.
 
+No proof says that every good bounce is read, or that each message in a mailbox is really one whole
+email. If a mailbox has a damaged or sloppy message, good bounces can be refused, a bounce can be lost
+or get another's Date, and a returned bounce can be read as a real one. That can break rules 1 and 5
+to 9, sometimes with exit code 0. REVIEWS.md has examples.
+
 **1. Never the inner report**
-- Proved: A bounce's records come from one part, which is labeled as a report and is the first or
-  second part of the bounce, inside any wrappers. Neither it nor any part on the way down to it is a
-  returned message, or follows one in the same multipart. A returned message is a part that has one
-  of the four types for that, or a From or Received field. Whenever there's such a report, one is
-  chosen, though it may then be refused as pasted in or damaged. Its lines stop at the first that
-  begins with `--`, or is a Content-Type, From or Received field.
+- Proved: A message's records come from one part, which is labeled as a report and is the first or
+  second part, inside any wrappers. That part is never a returned message, inside one or after one. A
+  part counts as a returned message if its type says so, or if it has a From or Received field. If
+  there's such a report, one is chosen, though it may then be refused. The report stops at the first
+  line that begins with `--`, or is a Content-Type, From or Received field.
 - Only tested: Splitting the mail into parts, which extra/mime does. Getting the report's text from
   its part, including what's in the part's header. Noticing a pasted message that shares the
   bounce's boundary or header. That goes by the signs in NOTES.md, and "What's left out" says
-  what they miss. Noticing that a mailbox's message is inside an earlier one, though it's proved
-  that reading one that's marked so gives no records.
+  what they miss. Noticing that a mailbox's message is inside an earlier one.
 
 **2. Delayed is never failed**
 - Proved: A record is `failed` only if the report's text has a block with that address, in which
@@ -208,27 +211,31 @@ of the rules in NOTES.md.
 
 **4. One record each, with their own fields**
 - Proved: There's one record for each recipient who has an address, in order, and no other. Each
-  value comes from the first field of the right name among that recipient's own. Recipients with no
-  blank line between them are separated just as NOTES.md says.
+  value comes from the first field of the right name among that recipient's own. Who counts as a
+  recipient, and which fields are theirs, is just as NOTES.md says. So someone whose lines are indented
+  gets no record, and a neighbor with no blank line and no Action may be taken for the same person.
 - Only tested: The warnings, the values under `report`, and writing the JSON.
 
 **5. Nothing is lost in silence**
 - Proved: If a report has no problem, each address in its Final-Recipient and Original-Recipient
-  fields is in a record. Its text has a problem exactly when it's cut short, runs on into another
-  part, names nobody, has text in no field or a recipient with no address, has an Original-Recipient
-  that was skipped, or has a field in which another recipient was noticed.
+  fields is in a record. Lines that are indented under an explanation aren't fields, so a recipient
+  there is missed with no problem. A report's text has a problem exactly when it's cut short, runs on
+  into another part, names nobody, has text in no field or a recipient with no address, has an
+  Original-Recipient that was skipped, or has a field in which another recipient was noticed.
 - Only tested: Which message a problem gets, printing it, the exit code, and going on to the next
   file. Noticing a recipient inside another field, a bounce that's cut short, a second report or a
   second message.
 
 **6. Nobody is dropped too soon**
-- Proved: Someone is advised `drop` only if their own hard records, later than each of their
-  delivered ones, fall on at least `--drop-after` different days. A record is hard only if it's
-  `failed`, with a 5.x.x status and none of the four warnings above. Given its code, each record's
-  kind is as the table says. Each subscriber with a record that isn't ignored has one line, in order,
-  whose `days` and `advice` are just as described, with or without `--since`.
-- Only tested: Finding a folder's files, reading a Date, taking a code from an explanation, and
-  passing the records and options to the tally. Choosing the `evidence`, and writing the JSON.
+- Proved: Someone is advised `drop` only if they have hard records on at least `--drop-after`
+  different days since their last delivery. A delivery counts only if it's clear, and its bounce was
+  read and has a usable Date. A record is hard only if it's `failed`, with a 5.x.x status and no
+  warning that makes it unclear. Given its code, each record's kind is as the table says. Each
+  subscriber with a record that isn't ignored has one line, in order, whose `days` and `advice` are
+  just as described, with or without `--since`.
+- Only tested: Finding a folder's files, reading a Date, recognizing a delivery, taking a code from an
+  explanation, and passing the records and options to the tally. Choosing the `evidence`, and writing
+  the JSON.
 
 **7. Order and repeats don't matter**
 - Proved: Two tallies of the same records, in any order, from any files and however often each is
@@ -239,18 +246,19 @@ of the rules in NOTES.md.
 - Proved: A mailbox is split at every `From ` line that follows an empty line, and nowhere else. Each
   piece is one message, in order and as written, apart from an empty line at its end. Any other file
   is one message, unchanged.
-- Only tested: Passing each message on to be read, and numbering it. Noticing a message that has no
-  empty line ahead of it.
+- Only tested: That each piece is then read and numbered. Noticing a message that has no empty line
+  ahead of it.
 
 **9. A mailbox tallies as its bounces do**
 - Only tested: Generated mailboxes give the same records, tally, problems and exit code as their
-  messages do in files of their own. That takes a server that writes them as "Mailboxes" says.
+  messages do in files of their own. A real one may not, even if your server writes it as "Mailboxes"
+  says, since one sloppy message can get the good bounces after it refused.
 
 Rules 6 and 7 are proved from the records and their times to the tally's lines, in the terms of
 src/counting.stet. Rules 2 to 5 are proved from the report's decoded text to its records. The terms
 that their claims use are in src/syntax.stet, src/grouping.stet and src/layout.stet, apart from the
 code that they judge. They do share the functions that take a value apart, so a slip in one of those
-is left to the tests. So is the rule that a good bounce is never refused.
+is left to the tests.
 
 The tests generate recipients with any of the nine fields in any order, and send them through whole
 bounces in each encoding. Reports with jumbled lines check that nobody is lost, even in the part's
