@@ -182,10 +182,11 @@ to 9, sometimes with exit code 0. REVIEWS.md has examples.
 
 **1. Never the inner report**
 - Proved: A message's records come from one part, which is labeled as a report and is the first or
-  second part, inside any wrappers. That part is never a returned message, inside one or after one. A
-  part counts as a returned message if its type says so, or if it has a From or Received field. If
-  there's such a report, one is chosen, though it may then be refused. The report stops at the first
-  line that begins with `--`, or is a Content-Type, From or Received field.
+  second part, inside any wrappers. That part is never a returned message or inside one, and never
+  follows one in the same multipart. A part counts as a returned message if its type says so, or if it
+  has a From or Received field. If there's such a report, one is chosen, though it may then be refused.
+  The report stops at the first line that begins with `--`, or is a Content-Type, From or Received
+  field.
 - Only tested: Splitting the mail into parts, which extra/mime does. Getting the report's text from
   its part, including what's in the part's header. Noticing a pasted message that shares the
   bounce's boundary or header. That goes by the signs in NOTES.md, and "What's left out" says
@@ -219,8 +220,8 @@ to 9, sometimes with exit code 0. REVIEWS.md has examples.
 **5. Nothing is lost in silence**
 - Proved: If a report has no problem, each address in its Final-Recipient and Original-Recipient
   fields is in a record. Lines that are indented under an explanation aren't fields, so a recipient
-  there is missed with no problem. A report's text has a problem exactly when it's cut short, runs on
-  into another part, names nobody, has text in no field or a recipient with no address, has an
+  there is missed, and you aren't told. A report's text has a problem exactly when it's cut short, runs
+  on into another part, names nobody, has text in no field or a recipient with no address, has an
   Original-Recipient that was skipped, or has a field in which another recipient was noticed.
 - Only tested: Which message a problem gets, printing it, the exit code, and going on to the next
   file. Noticing a recipient inside another field, a bounce that's cut short, a second report or a
