@@ -554,6 +554,55 @@ test "a mailbox gives just what its messages do in files of their own" (
   })
 }
 
+const signed_post = "From: list@x.org\n\nNews.\n-- \nThe list"
+
+fn status_part(recipient: Str) -> Text { "Content-Type: message/delivery-status\n\n{recipient}" }
+
+// A hard failure on this day of December, with a boundary such as "ann1".
+fn failure_of(name: Str, day: Int, original: Str = signed_post) -> Text {
+  "Date: {day} Dec 2026 09:00 +0000\n"
+    + bounce("{name}{day}", [note, status_part(dead(name)), returned(original)])
+}
+
+fn no_report_in(names: [Str]) -> Text {
+  names.map(name => "dsn: {name}: the message has no delivery report of its own\n").join("")
+}
+
+test "a reply that copies a post's Content-Type gets no bounce refused" with scenarios {
+  messages = [
+    failure_of("ann", 1),
+    failure_of("ann", 2),
+    "Subject: Away\nContent-Type: multipart/mixed; boundary=P\n\nI am away.\n-- \nEve\n",
+    on_december(3, [block("ann", "delivered", "2.0.0")]),
+    "Subject: Away\nContent-Type: text/plain; boundary=\"\"\n\nSo am I.\n",
+    failure_of("bob", 4),
+    failure_of("bob", 5),
+    "From: postmaster@x.org\n\nWe could not deliver this:\n\n--P\n\nNews.\n--P--\n",
+  ]
+
+  with_files([("a", mailbox(messages))], () => {
+    expect run_command("--tally a") == CommandResult {
+      exit_code: 1,
+      stdout: line("ann", "keep", [0, 0, 0, 0, 0], "null")
+        + line("bob", "drop", [2, 0, 0, 0, 0], seen("a#7", 5)),
+      stderr: "dsn: a#3: the message's MIME boundary is missing, so its parts can't be found\n"
+        + no_report_in(["a#5", "a#8"]),
+    }
+  })
+}
+
+test "a reply that ends by quoting a returned message's label gets no bounce refused"
+    with scenarios {
+  reply = "{vacation}Your message had this header:\n\nSubject: News\nContent-Type: message/rfc822\n"
+  with_files([("a", mailbox([reply, failure_of("ann", 1)]))], () => {
+    expect run_command("a") == CommandResult {
+      exit_code: 1,
+      stdout: dead_record("a#2", "ann"),
+      stderr: no_report_in(["a#1"]),
+    }
+  })
+}
+
 const readme: Str = embed "../README.md"
 const example_box = embed "../examples/box/"
 
