@@ -62,3 +62,63 @@ test "quoting one post in several bounces doesn't tie them together" {
   first = each(unclosed(returning("{header}\n")), "Subject: failure\n\n{header}\n")
   expect enclosed_in([first, returning(post), returning("\n{body}")]) == []
 }
+
+// What a reply with no parts may say that it is, having copied that from a post.
+table ReplyType | field: Str {
+  untyped       | ""
+  text          | "Content-Type: text/plain; boundary=post\n"
+  empty_text    | "Content-Type: text/plain; boundary=\"\"\n"
+  mixed         | "Content-Type: multipart/mixed; boundary=copied\n"
+  alternative   | "Content-Type: multipart/alternative; boundary=copied\n"
+  empty_mixed   | "Content-Type: multipart/mixed; boundary=\" \"\n"
+}
+
+table Quote | text: Str {
+  prose     | "From what I see, you sent this:\n"
+  empty     | "Here it is.\n\n "
+  signature | "-- \n"
+  rule      | "----\n"
+  post_type | "Content-Type: multipart/mixed; boundary=post\n"
+  post_part | "--post\n"
+  post_end  | "--post--\n"
+  own_type  | "Content-Type: multipart/report; boundary=b\n"
+  own_part  | "--b\n"
+  own_end   | "--b--\n"
+  label     | "Content-Type: message/rfc822\n"
+  from_line | ">{mailbox_line}"
+}
+
+test "plain replies get no bounce refused, whatever they copy or quote" (
+  replies: List<(ReplyType, List<Quote>)>,
+) {
+  ending = each("", Quote.label.text)
+  var messages = List<Text>()
+  for (copied, quotes) in replies {
+    body = quotes.map(quote => quote.text).join("")
+    messages.push("Subject: Away\n{copied.field}\nI'm away.\n{body}{ending}")
+    messages.push(returning("{post}--post\n--post--\n--copied\n--copied--\n-- \n----\n"))
+  }
+
+  expect enclosed_in(messages) == []
+}
+
+test "only a multipart/report, or a multipart with a part, has a boundary that encloses" {
+  label = each("multipart/report", "Multipart/Mixed", "multipart/related", "text/plain")
+  boundary = each("p", "")
+  has_part = each(false, true)
+  body = if has_part { "--{boundary}\n{note}" } else { "--px\nSorry.\n" }
+  first = "Content-Type: {label}; boundary=\"{boundary}\"\n\n{body}"
+  encloses =
+    boundary != "" and (label == "multipart/report" or (has_part and label != "text/plain"))
+  expected: List<Int> = if encloses { [2, 3] } else { [] }
+  expect enclosed_in([first, returning(post), "{post}--{boundary}{each("", "--")}\n"]) == expected
+}
+
+test "a returned message's label counts in a part that a boundary shows to be real" {
+  original = returned(mailbox_line + returning(post, "in"))
+  pasted = multipart("mixed", "post", [note, original])
+  expect enclosed_in(["Subject: failure\n\n{pasted}", returning(post)]) == [2]
+
+  split = unclosed(bounce("b", ["{note}\nFrom now on, we won't retry.", original]))
+  expect enclosed_in([split, returning(post)]) == [2, 3]
+}
