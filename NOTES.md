@@ -1,10 +1,7 @@
 # Notes
 
 ## Open questions about the spec
-- What should happen when a returned message has an unquoted `From ` line after an empty one? By the
-  ticket a new message begins there, so a returned bounce would be read as a real one, against rule
-  1. Rule 1 wins: the mailbox is split and numbered as the ticket says, but a report that's inside an
-  earlier message is refused, with exit code 1. That can't always be seen, as README.md explains.
+None.
 
 ## Rules that must always hold
 1. A report inside the returned message is never taken for the bounce's own, even if the bounce
@@ -18,7 +15,10 @@
    their last delivery. Delayed, blocked and unclear records never count toward it.
 7. Reading a bounce twice, or the bounces in another order, changes nobody's `days` or `advice`.
 8. Each bounce in a mailbox is read once, or I'm told that something in that file wasn't read.
-9. A tally of a mailbox gives the same `days` and `advice` as its bounces do in files of their own.
+9. A tally of a mailbox gives the same `days` and `advice` as its bounces do in files of their own,
+   except that a report that may be inside an earlier message is refused.
+10. A plain reply never gets a bounce refused. An unclosed multipart still can, even if it's a reply
+    that quotes its boundary.
 
 ## Other rules
 - `Action: failed` is `unknown` if the recipient also has a Will-Retry-Until or a 2.x.x status.
@@ -62,10 +62,14 @@
 - A report is cut short unless its bounce's own boundary follows it. A wrapper's doesn't count. An
   unfinished last line is then dropped. A missing closing boundary alone is no problem.
 - The empty line that ends a message in a mailbox isn't part of it, even at the end of the file.
-- A message in a mailbox is inside an earlier one if its `From ` line is the first line of a part
-  that's labeled as a returned message. It also is if the earlier one's outermost boundary wasn't
-  closed, and comes again in this message or a later one, which hasn't itself declared it or has
-  already closed it. Such a message gets its usual complaint if it has no report that could be read.
+- A message in a mailbox is inside an earlier one if that one's outermost boundary wasn't closed, and
+  comes again in this message or a later one, which hasn't itself declared it or has already closed
+  it. The earlier one has to be a multipart/report, or another multipart in which a part has begun,
+  and its boundary can't be empty.
+- It also is if its `From ` line is the first line of a part that's labeled as a returned message. A
+  label in the text of a message with no parts counts only if it's below a boundary line, and the next
+  message ends by closing that boundary, without having it open itself.
+- A message that's inside another gets its usual complaint if it has no report that could be read.
 - If a file or a mailbox's message has a report and seems to hold a second message, the first one's
   records are written, and the exit code is 1. In a mailbox, that includes a message that was
   appended with no empty line ahead of it, after a closing boundary or a bounce that has none. The

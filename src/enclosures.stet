@@ -10,17 +10,24 @@ import ./layout
 pub fn find(pieces: [[u8]]) -> List<Bool> {
   // For each piece, the last that's inside it. And for each boundary, the pieces that left it open.
   var last_inside = List.filled_by(pieces.size, at => at), openers = Map<List<u8>, List<Int>>()
+  var previous = LooseEnds {}
   for at, piece in pieces {
     ends = loose_ends(piece)
+    var is_plain = not ends.may_hold_mail
     for delimiter in ends.strays {
       edit waiting = openers.get(delimiter.boundary) else continue
       opener = waiting.last() else continue
       last_inside[opener] = max(last_inside[opener], at)
+      is_plain = false
       if delimiter.is_closing { _ = waiting.pop() }
     }
 
     if ends.open_boundary is some(boundary) { openers.get_or_insert(boundary, []).push(at) }
-    if ends.awaits_returned_message { last_inside[at] = at + 1 }
+
+    // A plain message may only be quoting the label, unless the next piece goes on to end the part.
+    if ends.awaits_returned_message and not is_plain { last_inside[at] = at + 1 }
+    if previous.awaits_returned_message and ends.closes(previous) { last_inside[at - 1] = at }
+    previous = ends
   }
 
   var is_inside = List<Bool>(), reach = -1
@@ -34,13 +41,26 @@ pub fn find(pieces: [[u8]]) -> List<Bool> {
 
 // What may tie a piece to others.
 // - `strays`: its boundary lines that belong to no multipart of its own.
-// - `open_boundary`: its outermost boundary, if that isn't closed. A returned message's doesn't
-//   count, since many bounces quote the same post, often just in part.
+// - `may_hold_mail`: whether it's a multipart/report, has a part, or is labeled as a returned
+//   message. Another multipart's type alone shows nothing, since a reply may copy it from a post.
+// - `open_boundary`: its outermost boundary, if it may hold mail and that isn't closed. A returned
+//   message's doesn't count, since many bounces quote the same post, often just in part.
+// - `last_name`: what follows the "--" on the last of its lines that begins so.
 // - `awaits_returned_message`: whether it ends just where a returned message should begin.
 data LooseEnds {
   strays: List<Delimiter> = [],
+  may_hold_mail: Bool = false,
   open_boundary: List<u8>? = none,
+  last_name: [u8] = [],
   awaits_returned_message: Bool = false,
+}
+
+// Whether this piece ends by closing the multipart whose part began last in the previous piece.
+fn LooseEnds.closes(self, previous: LooseEnds) -> Bool {
+  boundary = previous.last_name
+  not boundary.is_empty()
+    and @last_name.strip_suffix("--") == boundary
+    and @strays.last() == Delimiter { boundary, is_closing: true }
 }
 
 data Delimiter { boundary: [u8], is_closing: Bool }
@@ -48,6 +68,11 @@ data Delimiter { boundary: [u8], is_closing: Bool }
 // This goes by lines and not by parts, since a piece may begin or end anywhere in a message.
 fn loose_ends(piece: [u8]) -> LooseEnds {
   var ends = LooseEnds {}, times_open = Map<List<u8>, Int>()
+  outermost = Headers.parse(piece)
+  own_boundary = multipart_boundary(outermost)
+  label = outermost.content_type()
+  ends.may_hold_mail = label == "multipart/report" or layout.is_returned_type(label)
+
   starts = piece.lower_ascii().find_all_bytes("\ncontent-type")
   for at in 0..=starts.size {
     start = if at == 0 { 0 } else { starts[at - 1] + 1 }
@@ -56,7 +81,10 @@ fn loose_ends(piece: [u8]) -> LooseEnds {
     if boundary_in(header) is some(boundary) { times_open.increment(boundary) }
 
     for line_end in section.find_all_bytes("\n--") {
-      readings = delimiters_named(section[line_end + 3..].cut('\n').0.trim_end())
+      ends.last_name = section[line_end + 3..].cut('\n').0.trim_end()
+      if own_boundary == ends.last_name { ends.may_hold_mail = true }
+
+      readings = delimiters_named(ends.last_name)
       if readings.first_where(one => (times_open.get(one.boundary) else 0) > 0) is some(own) {
         if own.is_closing { times_open[own.boundary] -= 1 }
       } else {
@@ -68,11 +96,18 @@ fn loose_ends(piece: [u8]) -> LooseEnds {
       layout.is_returned_type(header.content_type()) and header.raw.size == section.size
   }
 
-  if boundary_in(Headers.parse(piece)) is some(outermost) and times_open.get(outermost) != 0 {
-    ends.open_boundary = outermost
+  if ends.may_hold_mail and own_boundary is some(boundary) and times_open.get(boundary) != 0 {
+    ends.open_boundary = boundary
   }
 
   ends
+}
+
+// An empty boundary doesn't count, since the "-- " above any signature would match it.
+fn multipart_boundary(header: Headers) -> List<u8>? {
+  boundary = try boundary_in(header)
+  if boundary.is_empty() or not header.content_type().starts_with("multipart/") { return none }
+  boundary
 }
 
 fn boundary_in(header: Headers) -> List<u8>? {
