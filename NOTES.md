@@ -70,6 +70,7 @@ None.
   label in the text of a message with no parts counts only if it's below a boundary line, and the next
   message ends by closing that boundary, without having it open itself.
 - A message that's inside another gets its usual complaint if it has no report that could be read.
+  Otherwise the complaint names the earlier message, or the first of several.
 - If a file or a mailbox's message has a report and seems to hold a second message, the first one's
   records are written, and the exit code is 1. In a mailbox, that includes a message that was
   appended with no empty line ahead of it, after a closing boundary or a bounce that has none. The

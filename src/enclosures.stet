@@ -6,8 +6,8 @@
 import extra/mime { Headers }
 import ./layout
 
-// Returns, for each piece in order, whether it begins inside an earlier one.
-pub fn find(pieces: [[u8]]) -> List<Bool> {
+// Returns, for each piece in order, the first of the earlier ones that it begins inside.
+pub fn find(pieces: [[u8]]) -> List<Int?> {
   // For each piece, the last that's inside it. And for each boundary, the pieces that left it open.
   var last_inside = List.filled_by(pieces.size, at => at), openers = Map<List<u8>, List<Int>>()
   var previous = LooseEnds {}
@@ -30,13 +30,30 @@ pub fn find(pieces: [[u8]]) -> List<Bool> {
     previous = ends
   }
 
-  var is_inside = List<Bool>(), reach = -1
-  for at, last in last_inside {
-    is_inside.push(at <= reach)
-    reach = max(reach, last)
+  first_around(last_inside)
+}
+
+fn first_around(last_inside: [Int]) -> List<Int?> {
+  claim result.size == last_inside.size
+  claim every at, found in result { is_first_around(last_inside, at, found) }
+
+  var around = List<Int?>(), first = 0
+  for at in 0..last_inside.size {
+    invariant around.size == at and 0 <= first <= at
+    invariant every earlier in 0..first { last_inside[earlier] < at }
+    invariant every done, found in around { is_first_around(last_inside, done, found) }
+
+    first += last_inside[first..at].find_where(last => last >= at) else (at - first)
+    around.push(if first < at { first } else { none })
   }
 
-  is_inside
+  around
+}
+
+// Whether `found` is the first piece that reaches this one, or is none because no piece does.
+spec fn is_first_around(last_inside: [Int], at: Int, found: Int?) -> Bool {
+  (every earlier in 0..(found else at) { last_inside[earlier] < at })
+    and if found is some(first) { 0 <= first < at <= last_inside[first] }
 }
 
 // What may tie a piece to others.

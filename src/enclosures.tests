@@ -6,7 +6,7 @@ fn enclosed_in(messages: [Text]) -> List<Int> {
   file = mailbox(messages).replace("\n", each("\n", "\r\n"))
   var numbers = List<Int>()
   for at, message in mailboxes.messages_in("box", file) {
-    if message.is_enclosed { numbers.push(at + 1) }
+    if message.enclosed_in is not none { numbers.push(at + 1) }
   }
 
   numbers
@@ -121,4 +121,11 @@ test "a returned message's label counts in a part that a boundary shows to be re
 
   split = unclosed(bounce("b", ["{note}\nFrom now on, we won't retry.", original]))
   expect enclosed_in([split, returning(post)]) == [2, 3]
+}
+
+test "a message that's inside several is said to be in the first of them" {
+  (first, second) = (unclosed(returning(post)), returning(post, "c").trim_suffix("--c--\n"))
+  file = mailbox([post, first, second, "{post}--b--\n", "{post}--c--\n", post])
+  expect mailboxes.messages_in("box", file).map(message => message.enclosed_in else "")
+    == ["", "", "box#2", "box#2", "box#3", ""]
 }

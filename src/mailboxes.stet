@@ -3,9 +3,9 @@
 // extra/mbox isn't used, since it has other rules for which "From " lines begin a message.
 import ./enclosures
 
-// `name` is what records and problems call it. `is_enclosed` means that it's really part of an
-// earlier message, such as the mail that a bounce returns.
-pub data Message { name: Text, mail: [u8], is_enclosed: Bool = false }
+// `name` is what records and problems call it. `enclosed_in` names an earlier message that it seems
+// to be part of, as the mail that a bounce returns is.
+pub data Message { name: Text, mail: [u8], enclosed_in: Text? = none }
 
 // Whether a "From " line that follows an empty line begins at this offset.
 spec fn is_separated(file: [u8], at: Int) -> Bool {
@@ -42,7 +42,7 @@ pub fn messages_in(name: Str, file: [u8]) -> List<Message> {
     result.size == 1 and result[0].mail == file
   }
 
-  claim if result.size == 1 { result[0].name == name and not result[0].is_enclosed }
+  claim if result.size == 1 { result[0].name == name and result[0].enclosed_in is none }
 
   if not file.starts_with("From ") { return [Message { name, mail: file }] }
 
@@ -50,11 +50,11 @@ pub fn messages_in(name: Str, file: [u8]) -> List<Message> {
   if edges.size == 2 { return [Message { name, mail: without_separator(file) }] }
 
   pieces = List.filled_by(edges.size - 1, at => file[edges[at]..edges[at + 1]])
-  enclosed = enclosures.find(pieces)
+  around = enclosures.find(pieces)
   List.filled_by(pieces.size, at => Message {
     name: "{name}#{at + 1}",
     mail: without_separator(pieces[at]),
-    is_enclosed: enclosed[at],
+    enclosed_in: around[at].map(first => "{name}#{first + 1}"),
   })
 }
 

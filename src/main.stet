@@ -96,10 +96,8 @@ fn each_message<E>(name: Str, file: [u8], handle: fn(Message) -> u8 fails E) -> 
 
 // Prints one bounce's records, and returns its exit code. It fails only if output is lost.
 fn print_bounce(message: Message) -> u8 {
-  Message { name, mail, is_enclosed } = message
-  report = bounces.read(mail, is_enclosed) catch e {
-    return complain(:bad_bounce, "{name}: {e.message}")
-  }
+  Message { name, mail, enclosed_in } = message
+  report = bounces.read(mail, enclosed_in is not none) catch e { return refuse(message, e) }
 
   io.with_stdout(
     add => for recipient in report.recipients {
@@ -116,6 +114,12 @@ fn print_bounce(message: Message) -> u8 {
   print_problems(name, report)
 }
 
+fn refuse(message: Message, reason: bounces.Unreadable) -> u8 {
+  var text = "{message.name}: {reason.message}"
+  if reason == :enclosed and message.enclosed_in is some(earlier) { text.add(" (see {earlier})") }
+  complain(:bad_bounce, text)
+}
+
 fn print_problems(name: Str, report: Report) -> u8 {
   var code = Exit.read_in_full.code
   for problem in report.problems { code = complain(:bad_bounce, "{name}: {problem.message}") }
@@ -124,10 +128,8 @@ fn print_problems(name: Str, report: Report) -> u8 {
 
 // Adds one bounce's records to `events`, and returns its exit code.
 fn collect_bounce(message: Message, edit events: List<Event>) -> u8 {
-  Message { name, mail, is_enclosed } = message
-  report = bounces.read(mail, is_enclosed) catch e {
-    return complain(:bad_bounce, "{name}: {e.message}")
-  }
+  Message { name, mail, enclosed_in } = message
+  report = bounces.read(mail, enclosed_in is not none) catch e { return refuse(message, e) }
 
   code = print_problems(name, report)
   sent_at = dates.sent_at(mail) catch e {

@@ -498,12 +498,15 @@ test "a message with no Date gets none from its From line or its neighbors" with
   })
 }
 
+fn inside(name: Str, earlier: Str) -> Text {
+  "dsn: {name}: the report may be inside an earlier message in the mailbox, so it wasn't read"
+    + " (see {earlier})\n"
+}
+
 test "a returned bounce with an unquoted From line is refused, and never tallied" with scenarios {
   original = mailbox([on_december(1, [dead("ann"), dead("cy")]), vacation])
   outer = dated("8 Dec 2026 09:00 +0000", [dead("ann")], original)
-  stderr =
-    "dsn: a#2: the report may be inside an earlier message in the mailbox, so it wasn't read\n"
-      + "dsn: a#3: the message has no delivery report of its own\n"
+  stderr = inside("a#2", "a#1") + no_report_in(["a#3"])
   with_files([("a", mailbox([outer, on_december(9, [dead("di")])]))], () => {
     expect run_command("a") == CommandResult {
       exit_code: 1,
@@ -599,6 +602,23 @@ test "a reply that ends by quoting a returned message's label gets no bounce ref
       exit_code: 1,
       stdout: dead_record("a#2", "ann"),
       stderr: no_report_in(["a#1"]),
+    }
+  })
+}
+
+test "the complaint about an enclosed report names the earlier message" with scenarios {
+  messages = [
+    copy failure_of("ann", 1).trim_suffix("--ann1--\n"),
+    failure_of("bob", 2),
+    "From: postmaster@x.org\n\nThe bounce lacked this line:\n--ann1--\n",
+    failure_of("di", 3),
+  ]
+
+  with_files([("a", mailbox(messages))], () => {
+    expect run_command("a") == CommandResult {
+      exit_code: 1,
+      stdout: dead_record("a#1", "ann") + dead_record("a#4", "di"),
+      stderr: inside("a#2", "a#1") + no_report_in(["a#3"]),
     }
   })
 }
