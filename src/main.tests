@@ -1,7 +1,7 @@
 // These tests run the real main on a simulated machine.
 import tasks
 import server/scenarios { CommandResult, main_host, run_command, start_command, write_file }
-import ./samples { bounce, mailbox, mailbox_line, note, returned }
+import ./samples { bounce, mailbox, mailbox_line, multipart, note, returned }
 
 const example: Str = embed "../examples/bounce.eml"
 
@@ -619,6 +619,30 @@ test "the complaint about an enclosed report names the earlier message" with sce
       exit_code: 1,
       stdout: dead_record("a#1", "ann") + dead_record("a#4", "di"),
       stderr: inside("a#2", "a#1") + no_report_in(["a#3"]),
+    }
+  })
+}
+
+test "a bounce that's forwarded inline doesn't count again" with scenarios {
+  quoted = "{note}-------- Forwarded Message --------\nDate: 1 Dec 2026 09:00 +0000\n\nSorry."
+  forward = multipart("mixed", "F", [quoted, status_part(dead("ann"))])
+  mixed = multipart("mixed", "di5", [note, status_part(dead("di")), returned(signed_post)])
+  files: [(Str, Text)] = [
+    ("box/a", failure_of("ann", 1)),
+    ("box/b", "Date: 2 Dec 2026 09:00 +0000\nSubject: Fwd: Undelivered\n{forward}"),
+    ("box/c", "Date: 3 Dec 2026 09:00 +0000\nSubject: FW: Undelivered\n{forward}"),
+    ("box/d", "Subject: Fwd: News\n" + failure_of("bob", 4)),
+    ("box/e", "Date: 5 Dec 2026 09:00 +0000\nSubject: Undelivered: Fwd: News\n{mixed}"),
+  ]
+
+  complaint = "the report was forwarded, and may be an old one, so it wasn't read"
+  with_files(files, () => {
+    expect run_command("--tally box") == CommandResult {
+      exit_code: 1,
+      stdout: line("ann", "watch", [1, 0, 0, 0, 0], seen("box/a", 1))
+        + line("bob", "watch", [1, 0, 0, 0, 0], seen("box/d", 4))
+        + line("di", "watch", [1, 0, 0, 0, 0], seen("box/e", 5)),
+      stderr: "dsn: box/b: {complaint}\ndsn: box/c: {complaint}\n",
     }
   })
 }
