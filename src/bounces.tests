@@ -480,3 +480,29 @@ test "a second message is noticed with either line ending, and in any case" {
   )
   expect read(mail.replace("\n", each("\n", "\r\n"))).problems == [:more_mail]
 }
+
+table Subject | field: Str                          | is_forward: Bool {
+  long        | "Subject: Fwd: Undelivered\n"       | true
+  short       | "Subject: Fw: Undelivered\n"        | true
+  tight       | "Subject:fWd:\n"                    | true
+  folded      | "Subject :\n\tFw: Undelivered\n"    | true
+  missing     | ""                                  | false
+  later       | "Subject: Undelivered: Fwd: News\n" | false
+  no_colon    | "Subject: Fwd failed\n"             | false
+  encoded     | "Subject: =?utf-8?q?Fwd:_News?=\n"  | false
+  other_field | "X-Subject: Fwd: News\n"            | false
+}
+
+test "a report is read unless its message is a forward, whatever the Subjects inside it say" {
+  subject = each(Subject.all)
+  header = each(copy subject.field, subject.field.upper_ascii(), subject.field.lower_ascii())
+  inner = "Subject: Fwd: News\n"
+  parts = [inner + note + inner, report("ann"), returned("{inner}\nNews.\n")]
+  subtype = each("report", "mixed", "signed")
+  is_wrapped = subtype != "report" and each(false, true)
+  wrapped = [inner + multipart("report", "b", parts)]
+  mail = header + multipart(subtype, "m", if is_wrapped { wrapped[..] } else { parts[..] })
+
+  expected: List<Text> = if subject.is_forward and subtype != "report" { [] } else { ["ann"] }
+  expect addresses_in((each("", mailbox_line) + mail).replace("\n", each("\n", "\r\n"))) == expected
+}
