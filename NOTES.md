@@ -57,6 +57,8 @@ None.
   name is any visible ASCII characters, so a line that begins with a URL is a field.
 - A report is also refused if the message's header has two From fields, or if text ahead of the
   report declares the bounce's own boundary again. Each is a sign of a message that was pasted in.
+- A report is refused as forwarded if its message's first Subject, with nothing decoded, begins with
+  `Fwd:` or `Fw:` in any case, unless the message's own type is multipart/report.
 - If the report part's header has any of RFC 3464's fields, the report is taken to begin there.
 - A report ends early at a line that begins with `--`, or at a Content-Type, From or Received field.
 - A report is cut short unless its bounce's own boundary follows it. A wrapper's doesn't count. An

@@ -10,6 +10,7 @@ pub table Unreadable | message: Str {
   no_parts           | "the message's MIME boundary is missing, so its parts can't be found"
   tangled            | "the report can't be told from one in the returned message, so it wasn't read"
   enclosed           | "the report may be inside an earlier message in the mailbox, so it wasn't read"
+  forwarded          | "the report was forwarded, and may be an old one, so it wasn't read"
   bad_encoding       | "the report's transfer encoding is unknown or damaged"
 }
 
@@ -43,6 +44,7 @@ pub fn read(mail: [u8], is_enclosed: Bool = false) -> Report {
   }
 
   part = layout.own_report(message) else fail Unreadable.no_report
+  if is_forwarded(message) { fail Unreadable.forwarded }
   if layout.is_tangled(message, part) { fail Unreadable.tangled }
 
   var report = reports.parse(report_text(mail, part), layout.is_cut_short(message, part))
@@ -53,6 +55,14 @@ pub fn read(mail: [u8], is_enclosed: Bool = false) -> Report {
   if layout.report_count(message) > 1 { report.problems.push(:more_reports) }
   if may_hold_more_mail(mail, message, part) { report.problems.push(:more_mail) }
   report
+}
+
+// A bounce that's forwarded inline has the same parts as a real one in a multipart/mixed. But only
+// a server writes a multipart/report, and it may have copied the Subject of the mail that failed.
+fn is_forwarded(message: Part) -> Bool {
+  message.headers.content_type() != "multipart/report"
+    and message.headers.get("subject") is some(subject)
+    and (subject.starts_with_no_case_ascii("fwd:") or subject.starts_with_no_case_ascii("fw:"))
 }
 
 fn may_hold_more_mail(mail: [u8], message: Part, report: Part) -> Bool {
