@@ -647,6 +647,27 @@ test "a bounce that's forwarded inline doesn't count again" with scenarios {
   })
 }
 
+test "a bounce that's pasted in as the first part isn't read, but one with a footer is"
+    with scenarios {
+  inner = multipart("report", "B", [note, status_part(dead("carol")), returned(signed_post)])
+  header = "Subject: Undelivered\nmail\nFrom: daemon@x.org\nTo: a@x.org,\nb@x.org\n"
+  files: [(Str, Text)] = [
+    ("wrapped", multipart("mixed", "A", [inner.replace("\"B\"\n", "\"B\"\n{header}")])),
+    ("second", multipart("mixed", "A", [inner, status_part(dead("ann"))])),
+    ("footer", multipart("mixed", "A", [inner.replace("carol", "di"), "\nScanned for viruses."])),
+  ]
+
+  name = each("wrapped", "second")
+  complaint = "the report can't be told from one in the returned message, so it wasn't read"
+  with_files(files, () => {
+    expect run_command("{name} footer") == CommandResult {
+      exit_code: 1,
+      stdout: dead_record("footer", "di"),
+      stderr: "dsn: {name}: {complaint}\n",
+    }
+  })
+}
+
 const readme: Str = embed "../README.md"
 const example_box = embed "../examples/box/"
 
