@@ -506,3 +506,43 @@ test "a report is read unless its message is a forward, whatever the Subjects in
   expected: List<Text> = if subject.is_forward and subtype != "report" { [] } else { ["ann"] }
   expect addresses_in((each("", mailbox_line) + mail).replace("\n", each("\n", "\r\n"))) == expected
 }
+
+test "a pasted bounce's From or Received is noticed anywhere in its header, however sloppy" (
+  ahead: List<Insertion>,
+  behind: List<Insertion>,
+) {
+  sign = each("", "From: daemon@x.org\n", "received: by x.org\n")
+  [before, after] = [ahead, behind].map(lines => {
+    lines.map(line => line.text.replace("Received", "Via")).join("")
+  }) else panic("there are two")
+
+  inner = multipart("report", "b", [note, report("carol")])
+    .replace("\"b\"\n", "\"b\"\nTo: list@x.org\n{before}{sign}{after}")
+  end = each("\n", "\r\n")
+  var mail = multipart("mixed", "m", [inner, note])
+  if each(false, true) { mail = multipart("signed", "s", [mail, note]) }
+  expect addresses_in(mail.replace("\n", end)).has("carol") == sign.is_empty()
+
+  joined = "From: postmaster@x.org\n{inner}"
+  expect addresses_in(joined.replace("\n", end)).has("carol") == not sign.starts_with("From")
+}
+
+test "a wrapped bounce is read exactly when no wrapper has a report of its own" (
+  second_parts: List<Sequel>,
+) {
+  var mail = multipart(each("report", "mixed"), "b", [note, report("carol")])
+  for depth, second in second_parts.first_items(5) {
+    mail =
+      multipart(if depth % 2 == 0 { "mixed" } else { "signed" }, "m{depth}", [mail, second.text])
+  }
+
+  has_own = second_parts.first_items(5).any(second => second is :report | :global_report)
+  expected: List<Text> = if has_own { [] } else { ["carol"] }
+  expect addresses_in(mail) == expected
+}
+
+test "a forward's Subject is noticed between badly wrapped fields" {
+  header = "To: a@x.org,\nb@x.org\nSubject: Fwd: Undelivered\nmail\n"
+  mail = multipart("mixed", "m", [note, report("ann")]).replace("\"m\"\n", "\"m\"\n{header}")
+  expect read(mail) fails :forwarded
+}
