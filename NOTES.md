@@ -51,7 +51,10 @@ None.
   `Original-Recipient:` inside it, that recipient gets no record, and the exit code is 1.
 - A recipient who's listed twice gets two records.
 - A part counts as the returned message if its type says so, or if it has a From or Received field.
-- A nested bounce is read only if it's the first part of a multipart/mixed or multipart/signed.
+- A nested bounce is read only if it's the first part of a multipart/mixed or multipart/signed, whose
+  second part isn't itself a report.
+- A multipart's From, Received or Subject field counts anywhere ahead of its first empty line or part,
+  even between badly wrapped fields.
 - A message is refused if its header has a line that's neither a field nor an indented fold anywhere
   ahead of its Content-Type. A mailbox's opening "From " line doesn't count. In a header, a field's
   name is any visible ASCII characters, so a line that begins with a URL is a field.

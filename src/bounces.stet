@@ -61,7 +61,7 @@ pub fn read(mail: [u8], is_enclosed: Bool = false) -> Report {
 // a server writes a multipart/report, and it may have copied the Subject of the mail that failed.
 fn is_forwarded(message: Part) -> Bool {
   message.headers.content_type() != "multipart/report"
-    and message.headers.get("subject") is some(subject)
+    and layout.header_values(message, "subject").first() is some(subject)
     and (subject.starts_with_no_case_ascii("fwd:") or subject.starts_with_no_case_ascii("fw:"))
 }
 

@@ -345,6 +345,10 @@ test "there's a problem exactly when a report that isn't in a returned message g
   var mail = multipart("report", "b", parts)
   if in_wrapper is some(sequels) {
     mail = multipart("mixed", "m", [mail] + sequels.map(sequel => copy sequel.text))
+    if sequels.first() is some(:report | :global_report) {
+      expect read(mail) fails :tangled
+      return
+    }
   }
 
   found = read(mail)

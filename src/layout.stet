@@ -133,10 +133,11 @@ pub fn is_cut_short(message: Part, report: Part) -> Bool {
 }
 
 // Whether the report may only seem to be the message's own, because another message was pasted in
-// ahead of it and the two have run together. Either the second's header has joined the first's, or
-// it uses the same boundary, so that its parts are read as the first's.
+// ahead of it and the two have run together. The second's header may have joined the first's, it
+// may pass for a wrapped bounce, or it may use the same boundary, so that its parts are read as the
+// first's.
 pub fn is_tangled(message: Part, report: Part) -> Bool {
-  if may_be_two_headers(message.headers) { return true }
+  if may_be_two_headers(message) or begins_with_pasted_bounce(message, report) { return true }
 
   boundary = message.headers.param_lossy("content-type", "boundary") else return true
   ahead = message.body[..report.start - message.body_start]
@@ -148,24 +149,58 @@ pub fn is_tangled(message: Part, report: Part) -> Bool {
 }
 
 // Two headers that have run together have two From fields, or have the prose between them.
-fn may_be_two_headers(header: mime.Headers) -> Bool {
-  header.get_all("from").size > 1 or has_prose_ahead_of_type(header.raw)
+fn may_be_two_headers(message: Part) -> Bool {
+  header_values(message, "from").size > 1 or has_prose_ahead_of_type(message.headers.raw)
+}
+
+// A gateway that wraps a bounce leaves none of the mail's own fields on it, and adds no report.
+fn begins_with_pasted_bounce(message: Part, report: Part) -> Bool {
+  first = message.parts[0]
+  if ["from", "received"].any(name => not header_values(first, name).is_empty()) { return true }
+
+  is_wrapped(message, report)
+    and message.parts.get(1) is some(second)
+    and kind(second) == :report
+    and not is_returned(second)
+}
+
+// The values of the part's fields with this name. extra/mime may end a header at a badly wrapped
+// line, so a multipart's is read on from there, up to an empty line or its first part.
+pub fn header_values(part: Part, name: Str) -> List<List<u8>> {
+  values = part.headers.get_all(name)
+  first = part.parts.first() else return values
+  if part.headers.raw.ends_with("\n\n") or part.headers.raw.ends_with("\n\r\n") { return values }
+
+  var rest = List<u8>()
+  for line in header_lines(part.body[..first.start - part.body_start]) {
+    is_fold = indents.has(line[0]) and not rest.is_empty()
+    if is_fold or header_field_name(line) is not none { rest.extend(concat([line, "\n"])) }
+  }
+
+  values + mime.Headers.parse(rest).get_all(name)
+}
+
+// The lines ahead of the first empty one, as they were sent.
+fn header_lines(mail: [u8]) -> List<[u8]> {
+  var lines = List<[u8]>()
+  for line in mail.split('\n') {
+    if line.is_empty() or line == "\r" { break }
+    lines.push(line)
+  }
+
+  lines
 }
 
 // Whether the mail's header has a line that's neither a field nor a fold ahead of its Content-Type.
 // This reads the lines as they were sent, since extra/mime leaves some of those out of its fields.
 pub fn has_prose_ahead_of_type(mail: [u8]) -> Bool {
-  var has_prose = false, is_first = true
-  for line in (mail.strip_prefix("\u{feff}") else mail).split('\n') {
-    if line.is_empty() or line == "\r" { break }
-
+  var has_prose = false
+  for at, line in header_lines(mail.strip_prefix("\u{feff}") else mail) {
     if header_field_name(line) is some(name) {
       if name.equals_no_case_ascii("content-type") { return has_prose }
-    } else if not indents.has(line[0]) and not (is_first and line.starts_with("From ")) {
+    } else if not indents.has(line[0]) and not (at == 0 and line.starts_with("From ")) {
       has_prose = true
     }
-
-    is_first = false
   }
 
   false
