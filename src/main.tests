@@ -668,6 +668,31 @@ test "a bounce that's pasted in as the first part isn't read, but one with a foo
   })
 }
 
+test "a bounce doesn't get the Date of one that was cut short in its header" with scenarios {
+  lost = "{mailbox_line}Date: 1 Dec 2026 09:00 +0000\nMessage-ID: <4F"
+  messages = [failure_of("ann", 5), "Subject: From the editor\n" + failure_of("ann", 5)]
+  with_files([("a", lost + mailbox(messages))], () => {
+    expect run_command("--tally a") == CommandResult {
+      exit_code: 1,
+      stdout: line("ann", "watch", [1, 0, 0, 0, 0], seen("a#2", 5)),
+      stderr: "dsn: a#1: another message begins inside the message's header, so neither was read\n",
+    }
+  })
+}
+
+const more_mail = "the file may hold more than one message, and only the first was read"
+
+test "a bounce isn't lost in silence after a cut in a quoted From line" with scenarios {
+  (start, _) = failure_of("ann", 1, "From: list@x.org\n\n>From the editor").cut_text("tor")
+  with_files([("a", mailbox_line + start + mailbox([failure_of("bob", 2)]))], () => {
+    expect run_command("a") == CommandResult {
+      exit_code: 1,
+      stdout: dead_record("a", "ann"),
+      stderr: "dsn: a: {more_mail}\n",
+    }
+  })
+}
+
 const readme: Str = embed "../README.md"
 const example_box = embed "../examples/box/"
 
