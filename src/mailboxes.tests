@@ -1,4 +1,5 @@
 import ./bounces
+import ./dates
 import ./samples { bounce, mailbox, mailbox_line, multipart, note, report, returned }
 
 fn contents(file: Str) -> List<(Text, Text)> {
@@ -72,6 +73,35 @@ test "wherever a bounce is cut, it and the next are each read once or there's a 
     (addresses, is_told) = reading(mailbox_line + first[..size] + gap + second)
     expected: List<Text> = if first[..size].contains("ann") { ["ann", "bob"] } else { ["bob"] }
     expect addresses == expected or is_told
+  }
+}
+
+// With no From or Received field, only a bounce's From line shows where it begins.
+fn dated_bounce(day: Int, address: Str, boundary: Str, is_wrapped: Bool) -> Text {
+  original = ">{mailbox_line}To: a\n\n>From the editor\n>>From me\n> Hello\n"
+  own = multipart("report", boundary, [note, report(address), returned(original)])
+  "Date: {day} Dec 2026 09:00 +0000\nTo: a,\n b\n"
+    + if is_wrapped {
+      multipart("mixed", "m{boundary}", ["Content-ID: <1>\n{own}", note])
+    } else {
+      own
+    }
+}
+
+test "wherever a bounce is cut, the next is read with its own Date or there's a problem" {
+  end = each("\n", "\r\n")
+  first = (mailbox_line + dated_bounce(1, "ann", "b", each(false, true))).replace("\n", end)
+  next = dated_bounce(5, "bob", each("b", "c"), each(false, true))
+  rest = (each("", "\n", "\n\n") + mailbox([next])).replace("\n", end)
+  for size in 0..=first.size {
+    file = first[..size] + rest
+    (addresses, is_told) = reading(file)
+    last = messages_in("box", file).last() else panic("there's always a message")
+    expect is_told
+      or (addresses.last() == "bob" and dates.sent_at(last.mail) == dates.sent_at(next))
+
+    // The one that was cut isn't lost in silence either.
+    expect is_told or size == 0 or addresses == ["ann", "bob"]
   }
 }
 
