@@ -1,7 +1,9 @@
 # Notes
 
 ## Open questions about the spec
-None.
+- Is it right to complain of an unclosed bounce that returns another behind a quoted `>From ` line with
+  a sender and a time? A bounce that's cut just after a `>`, with the next appended, has the very same
+  bytes. So rule 11 wins: the records are written, and the exit code is 1.
 
 ## Rules that must always hold
 1. A report inside the returned message is never taken for the bounce's own, even if the bounce
@@ -19,6 +21,7 @@ None.
    except that a report that may be inside an earlier message is refused.
 10. A plain reply never gets a bounce refused. An unclosed multipart still can, even if it's a reply
     that quotes its boundary.
+11. Wherever a bounce in a mailbox is cut short, the next one is read with its own Date, or I'm told.
 
 ## Other rules
 - `Action: failed` is `unknown` if the recipient also has a Will-Retry-Until or a 2.x.x status.
@@ -79,8 +82,12 @@ None.
 - If a file or a mailbox's message has a report and seems to hold a second message, the first one's
   records are written, and the exit code is 1. In a mailbox, that includes a message that was
   appended with no empty line ahead of it, after a closing boundary or a bounce that has none. The
-  signs are a `From ` line with a field below it, or an unquoted `From ` anywhere in a line with
-  `delivery-status` somewhere after it.
+  signs are a `From ` line with a field below it, or a `From ` anywhere in a line with
+  `delivery-status` somewhere after it. The one in a line's opening `>From ` counts only if it's full.
+- A full `From ` line has a sender of one word, and a time like `Tue Dec  8 09:00:00 2026`. The seconds
+  may be missing, and a zone may come ahead of the year.
+- A mailbox's message is refused if a full `From ` line, other than its first, begins anywhere in its
+  header or in that of a bounce that it wraps. For this, a header goes on to its first empty line.
 - With several files, the exit code is the highest that any of them earns.
 - A folder that the command line names is read even if it's a link or its name begins with a dot. A
   slash at its end isn't doubled in its files' names. Pipes and devices beneath it are skipped.

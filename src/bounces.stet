@@ -1,6 +1,7 @@
 // Reads one saved bounce, from its bytes to its report.
 import extra/mime { Part }
 import ./fields
+import ./from_lines
 import ./layout
 import ./recipients
 import ./reports { Report }
@@ -11,6 +12,7 @@ pub table Unreadable | message: Str {
   tangled            | "the report can't be told from one in the returned message, so it wasn't read"
   enclosed           | "the report may be inside an earlier message in the mailbox, so it wasn't read"
   forwarded          | "the report was forwarded, and may be an old one, so it wasn't read"
+  cut_header         | "another message begins inside the message's header, so neither was read"
   bad_encoding       | "the report's transfer encoding is unknown or damaged"
 }
 
@@ -46,6 +48,7 @@ pub fn read(mail: [u8], is_enclosed: Bool = false) -> Report {
   part = layout.own_report(message) else fail Unreadable.no_report
   if is_forwarded(message) { fail Unreadable.forwarded }
   if layout.is_tangled(message, part) { fail Unreadable.tangled }
+  if has_cut_header(mail, message, part) { fail Unreadable.cut_header }
 
   var report = reports.parse(report_text(mail, part), layout.is_cut_short(message, part))
 
@@ -63,6 +66,16 @@ fn is_forwarded(message: Part) -> Bool {
   message.headers.content_type() != "multipart/report"
     and layout.header_values(message, "subject").first() is some(subject)
     and (subject.starts_with_no_case_ascii("fwd:") or subject.starts_with_no_case_ascii("fw:"))
+}
+
+// Whether a mailbox's next message begins in the header of this one, or of the bounce that it
+// wraps. The report would then be the next one's, and the Date might not be.
+fn has_cut_header(mail: [u8], message: Part, report: Part) -> Bool {
+  mail.starts_with("From ") and layout.multiparts_around(message, report).any(multipart => {
+    // The mail's first byte is left out, so that its own From line isn't found.
+    header = layout.header_lines(mail[max(multipart.start, 1)..report.start])
+    header.any(line => not from_lines.find_all(line).is_empty())
+  })
 }
 
 fn may_hold_more_mail(mail: [u8], message: Part, report: Part) -> Bool {
@@ -83,11 +96,19 @@ fn has_joined_message(text: [u8]) -> Bool {
     if has_seen_from and line.lower_ascii().contains("delivery-status") { return true }
 
     follows_from_line = line.starts_with("From ")
-    is_quoted = line.starts_with(">") and line.trim_start_chars(">").starts_with("From ")
-    if line.contains("From ") and not is_quoted { has_seen_from = true }
+    if may_have_from_line(line) { has_seen_from = true }
   }
 
   false
+}
+
+// A quoted "From " counts only with a sender and a time, in case the cut came just after a ">".
+fn may_have_from_line(line: [u8]) -> Bool {
+  if line.starts_with(">") and line.trim_start_chars(">").strip_prefix("From ") is some(rest) {
+    return rest.contains("From ") or not from_lines.find_all(line).is_empty()
+  }
+
+  line.contains("From ")
 }
 
 // If no blank line follows the part's header, the report begins in what was read as more of it.

@@ -206,6 +206,8 @@ test "a bounce is refused exactly when its header has a stray line ahead of the 
   )
   if ahead.any(line => line.is_stray) {
     expect read(mail) fails :tangled
+  } else if mail.starts_with("From ") and behind.has(:mailbox) {
+    expect read(mail) fails :cut_header
   } else {
     expect addresses_in(mail) == ["ann"]
   }
@@ -313,11 +315,20 @@ test "prose and quoted From lines aren't taken for another message, even in an u
   inner = bounce("in", [note, report("inner")])
   original = each(
     "Subject: From Ann\nTo: bob\n\nHello.\nFrom now on, we meet on Fridays.\n",
-    ">{mailbox_line}{inner}",
-    ">>{mailbox_line}{inner}",
+    ">From the editor\n{inner}",
+    ">>From the editor\n{inner}",
+    ">{mailbox_line}From: list@x.org\n\nNews.\n",
   )
   mail = bounce("b", ["{note}From now on, we won't retry.\n", report("outer"), returned(original)])
   expect read(mailbox_line + mail.trim_suffix(each("", "--b--\n"))).problems.is_empty()
+}
+
+// Byte for byte, the unclosed one is also a bounce that was cut just after a ">", and the next one.
+test "a bounce behind a quoted From line is a problem only if the one around it is unclosed" {
+  original = each(">", ">>") + mailbox_line + bounce("in", [note, report("inner")])
+  mail = mailbox_line + bounce("b", [note, report("outer"), returned(original)])
+  expect read(mail).problems.is_empty()
+  expect read(mail.trim_suffix("--b--\n")) == Report { ..read(mail), problems: [:more_mail] }
 }
 
 test "a second report isn't read, and that's a problem" {

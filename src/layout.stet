@@ -125,6 +125,13 @@ fn is_wrapped(message: Part, report: Part) -> Bool {
   first.start < report.start < first.end
 }
 
+// The message's wrappers, from the outermost in, and then the bounce whose part its report is.
+pub fn multiparts_around(message: Part, report: Part) -> List<read Part> {
+  var around: List<read Part> = [message]
+  if is_wrapped(message, report) { around.append(multiparts_around(message.parts[0], report)) }
+  around
+}
+
 // Whether the bounce ends with no boundary after its report. A wrapper's boundary doesn't count,
 // since a gateway may have wrapped a bounce that was already cut short.
 pub fn is_cut_short(message: Part, report: Part) -> Bool {
@@ -181,7 +188,7 @@ pub fn header_values(part: Part, name: Str) -> List<List<u8>> {
 }
 
 // The lines ahead of the first empty one, as they were sent.
-fn header_lines(mail: [u8]) -> List<[u8]> {
+pub fn header_lines(mail: [u8]) -> List<[u8]> {
   var lines = List<[u8]>()
   for line in mail.split('\n') {
     if line.is_empty() or line == "\r" { break }
