@@ -693,6 +693,19 @@ test "a bounce isn't lost in silence after a cut in a quoted From line" with sce
   })
 }
 
+test "a bounce that's returned in an appended one isn't read" with scenarios {
+  appended =
+    failure_of("bob", 2, "From: list@x.org\n\nSee this:\n\n{mailbox_line}{failure_of("carol", 1)}")
+  messages = [failure_of("ann", 1) + mailbox_line + appended, failure_of("di", 3)]
+  with_files([("a", mailbox(messages))], () => {
+    expect run_command("a") == CommandResult {
+      exit_code: 1,
+      stdout: dead_record("a#1", "ann") + dead_record("a#3", "di"),
+      stderr: "dsn: a#1: {more_mail}\n" + inside("a#2", "a#1"),
+    }
+  })
+}
+
 const readme: Str = embed "../README.md"
 const example_box = embed "../examples/box/"
 
