@@ -129,3 +129,12 @@ test "a message that's inside several is said to be in the first of them" {
   expect mailboxes.messages_in("box", file).map(message => message.enclosed_in else "")
     == ["", "", "box#2", "box#2", "box#3", ""]
 }
+
+test "a post that's returned in part isn't taken for an appended message" {
+  start = multipart("mixed", "post", [note]).trim_suffix("--post--\n")
+  first = each(
+    returning("{post}{mailbox_line}{start}"),
+    unclosed(returning(">{mailbox_line}{start}")),
+  )
+  expect enclosed_in([first, returning(post), "{post}--post--\n"]) == []
+}

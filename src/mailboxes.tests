@@ -142,3 +142,27 @@ test "only the outermost reports are read, however unquoted mailboxes are nested
   expected: List<Text> = if outer.has_report { ["ann", "outer", "bob"] } else { ["ann", "bob"] }
   expect reading(file.replace("\n", each("\n", "\r\n"))) == (expected, true)
 }
+
+test "a returned bounce isn't read, whatever the one around it was appended to" (
+  outer: Layer,
+  earlier: List<(Earlier, u16?)>,
+  is_mixed: Bool,
+) {
+  var file = copy mailbox_line
+  for (message, cut) in earlier {
+    size = cut.map(at => Int(at) % message.text.size) else message.text.size
+    file.add(message.text[..size] + mailbox_line)
+  }
+
+  around = outer.around(bounce_for("inner", "in"), "outer")
+  file.add(if is_mixed { around.replace_first("/report", "/mixed") } else { around })
+  file.add("\n" + mailbox([bounce_for("bob", "a")]))
+  (addresses, is_told) = reading(file.replace("\n", each("\n", "\r\n")))
+  expect is_told and not addresses.has("inner") and addresses.last() == "bob"
+}
+
+table Earlier | text: Str {
+  plain       | bounce_for("ann", "a")
+  wrapped     | multipart("mixed", "m", [multipart("report", "w", [note, report("ann")]), note])
+  reply       | "Subject: Away\n\nI'm away.\n"
+}
