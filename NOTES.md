@@ -73,7 +73,9 @@
 - A message in a mailbox is inside an earlier one if that one's outermost boundary wasn't closed, and
   comes again in this message or a later one, which hasn't itself declared it or has already closed
   it. The earlier one has to be a multipart/report, or another multipart in which a part has begun,
-  and its boundary can't be empty.
+  and its boundary can't be empty. The same goes for a message that was appended to an earlier one
+  behind a full, unquoted `From ` line, and for any multipart/report further on in such a multipart,
+  unless a boundary around it was closed.
 - It also is if its `From ` line is the first line of a part that's labeled as a returned message. A
   label in the text of a message with no parts counts only if it's below a boundary line, and the next
   message ends by closing that boundary, without having it open itself.

@@ -4,6 +4,7 @@
 // there, and a returned bounce would pass for a real one. A missing closing boundary doesn't show
 // that by itself, since a bounce that was cut short may be followed by a real one.
 import extra/mime { Headers }
+import ./from_lines
 import ./layout
 
 // Returns, for each piece in order, the first of the earlier ones that it begins inside.
@@ -22,7 +23,7 @@ pub fn find(pieces: [[u8]]) -> List<Int?> {
       if delimiter.is_closing { _ = waiting.pop() }
     }
 
-    if ends.open_boundary is some(boundary) { openers.get_or_insert(boundary, []).push(at) }
+    for boundary in ends.open_boundaries { openers.get_or_insert(boundary, []).push(at) }
 
     // A plain message may only be quoting the label, unless the next piece goes on to end the part.
     if ends.awaits_returned_message and not is_plain { last_inside[at] = at + 1 }
@@ -60,16 +61,21 @@ spec fn is_first_around(last_inside: [Int], at: Int, found: Int?) -> Bool {
 // - `strays`: its boundary lines that belong to no multipart of its own.
 // - `may_hold_mail`: whether it's a multipart/report, has a part, or is labeled as a returned
 //   message. Another multipart's type alone shows nothing, since a reply may copy it from a post.
-// - `open_boundary`: its outermost boundary, if it may hold mail and that isn't closed. A returned
-//   message's doesn't count, since many bounces quote the same post, often just in part.
+// - `open_boundaries`: the unclosed boundaries of its messages that may hold mail, and of any
+//   multipart/report in those. A returned post's doesn't count, since many bounces quote the same
+//   post, often just in part.
 // - `last_name`: what follows the "--" on the last of its lines that begins so.
 // - `awaits_returned_message`: whether it ends just where a returned message should begin.
+// - `needs_part`: a message's boundary that will count as open once a part begins.
+// - `depths`: for each unclosed declaration of any boundary, how many were open ahead of it.
 data LooseEnds {
   strays: List<Delimiter> = [],
   may_hold_mail: Bool = false,
-  open_boundary: List<u8>? = none,
+  open_boundaries: List<List<u8>> = [],
   last_name: [u8] = [],
   awaits_returned_message: Bool = false,
+  needs_part: List<u8>? = none,
+  depths: Map<List<u8>, List<Int>> = Map(),
 }
 
 // Whether this piece ends by closing the multipart whose part began last in the previous piece.
@@ -82,43 +88,85 @@ fn LooseEnds.closes(self, previous: LooseEnds) -> Bool {
 
 data Delimiter { boundary: [u8], is_closing: Bool }
 
-// This goes by lines and not by parts, since a piece may begin or end anywhere in a message.
 fn loose_ends(piece: [u8]) -> LooseEnds {
-  var ends = LooseEnds {}, times_open = Map<List<u8>, Int>()
-  outermost = Headers.parse(piece)
-  own_boundary = multipart_boundary(outermost)
-  label = outermost.content_type()
-  ends.may_hold_mail = label == "multipart/report" or layout.is_returned_type(label)
+  var ends = LooseEnds {}, start = 0
 
-  starts = piece.lower_ascii().find_all_bytes("\ncontent-type")
+  // Further messages may have been appended with no empty line ahead of them.
+  for at in from_lines.find_all(piece) {
+    if at == 0 or ends_with_quote_marks(piece[..at]) { continue }
+
+    ends.add_message(piece[start..at])
+    start = at
+  }
+
+  ends.add_message(piece[start..])
+  ends
+}
+
+const quote_marks = ascii_set("> \t")
+
+// Whether the text's last line has a ">", and nothing else but more of them and spaces.
+fn ends_with_quote_marks(text: [u8]) -> Bool {
+  before = text.trim_end_chars(quote_marks)
+  before.ends_with("\n") and text[before.size..].has('>')
+}
+
+// This goes by lines and not by parts, since a piece may begin or end anywhere in a message.
+fn LooseEnds.add_message(edit self, mail: [u8]) {
+  from mail
+
+  outermost = Headers.parse(mail)
+  @may_hold_mail = is_bounce(outermost) or not @open_boundaries.is_empty()
+  if multipart_boundary(outermost) is some(boundary) {
+    @needs_part = if is_bounce(outermost) { none } else { boundary }
+  }
+
+  starts = mail.lower_ascii().find_all_bytes("\ncontent-type")
   for at in 0..=starts.size {
     start = if at == 0 { 0 } else { starts[at - 1] + 1 }
-    section = piece[start..starts.get(at) else piece.size]
+    section = mail[start..starts.get(at) else mail.size]
     header = Headers.parse(section)
-    if boundary_in(header) is some(boundary) { times_open.increment(boundary) }
-
-    for line_end in section.find_all_bytes("\n--") {
-      ends.last_name = section[line_end + 3..].cut('\n').0.trim_end()
-      if own_boundary == ends.last_name { ends.may_hold_mail = true }
-
-      readings = delimiters_named(ends.last_name)
-      if readings.first_where(one => (times_open.get(one.boundary) else 0) > 0) is some(own) {
-        if own.is_closing { times_open[own.boundary] -= 1 }
-      } else {
-        ends.strays.extend(readings)
-      }
+    if boundary_in(header) is some(boundary) {
+      @depths.get_or_insert(boundary, []).push(@open_boundaries.size)
     }
 
-    ends.awaits_returned_message =
+    if @may_hold_mail and is_bounce(header) and multipart_boundary(header) is some(boundary) {
+      @open_boundaries.push(boundary)
+    }
+
+    for line_end in section.find_all_bytes("\n--") {
+      name = section[line_end + 3..].cut('\n').0.trim_end()
+      if @needs_part == name {
+        @open_boundaries.push(name)
+        @may_hold_mail = true
+        @needs_part = none
+      }
+
+      @add_boundary_line(name)
+    }
+
+    @awaits_returned_message =
       layout.is_returned_type(header.content_type()) and header.raw.size == section.size
   }
 
-  if ends.may_hold_mail and own_boundary is some(boundary) and times_open.get(boundary) != 0 {
-    ends.open_boundary = boundary
-  }
-
-  ends
+  if layout.is_returned_type(outermost.content_type()) { @may_hold_mail = true }
 }
+
+fn LooseEnds.add_boundary_line(edit self, name: [u8]) {
+  from name
+
+  @last_name = name
+  readings = delimiters_named(name)
+  own = readings.first_where(one => @depths.get(one.boundary)?.last() is not none)
+    else return @strays.extend(readings)
+
+  // Closing a multipart also ends whatever was left open inside it.
+  if own.is_closing and @depths[own.boundary].pop() is some(depth) {
+    @open_boundaries.truncate(depth)
+  }
+}
+
+fn is_bounce(header: Headers) -> Bool { header.content_type() == "multipart/report" }
 
 // An empty boundary doesn't count, since the "-- " above any signature would match it.
 fn multipart_boundary(header: Headers) -> List<u8>? {

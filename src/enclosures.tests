@@ -132,9 +132,17 @@ test "a message that's inside several is said to be in the first of them" {
 
 test "a post that's returned in part isn't taken for an appended message" {
   start = multipart("mixed", "post", [note]).trim_suffix("--post--\n")
-  first = each(
-    returning("{post}{mailbox_line}{start}"),
-    unclosed(returning(">{mailbox_line}{start}")),
-  )
+  first =
+    each(returning("{post}{mailbox_line}{start}"), unclosed(returning(">{mailbox_line}{start}")))
   expect enclosed_in([first, returning(post), "{post}--post--\n"]) == []
+}
+
+test "a From line that a reply quotes doesn't begin an appended message" {
+  reply = "{post}{each(">", " >", "> > ")}{mailbox_line}Content-Type: message/rfc822\n"
+  expect enclosed_in([reply, returning(post)]) == []
+}
+
+test "a From line ahead of a bounce's first part doesn't hide its boundary" {
+  outer = multipart("mixed", "m", [note, returned("{post}\n{mailbox([returning(post)])}")])
+  expect enclosed_in([outer.replace_first("--m\n", "Sorry.\n{mailbox_line}--m\n"), post]) == [2]
 }
