@@ -706,6 +706,16 @@ test "a bounce that's returned in an appended one isn't read" with scenarios {
   })
 }
 
+test "a bounce that's joined to a closing boundary isn't lost in silence" with scenarios {
+  with_files([("a", failure_of("ann", 1).trim_end() + failure_of("bob", 2))], () => {
+    expect run_command("a") == CommandResult {
+      exit_code: 1,
+      stdout: dead_record("a", "ann"),
+      stderr: "dsn: a: a recipient comes after the bounce's closing boundary, and wasn't read\n",
+    }
+  })
+}
+
 const readme: Str = embed "../README.md"
 const example_box = embed "../examples/box/"
 
