@@ -561,3 +561,54 @@ test "a forward's Subject is noticed between badly wrapped fields" {
   mail = multipart("mixed", "m", [note, report("ann")]).replace("\"m\"\n", "\"m\"\n{header}")
   expect read(mail) fails :forwarded
 }
+
+const encoded_bounce = with_encoded_report("base64", codec.base64("Final-Recipient: bob"))
+  .replace("\"b\"", "c")
+  .replace("--b", "--c")
+
+// What may follow a closing boundary, and whether it has a recipient.
+table Epilogue | text: Str                                | has_recipient: Bool {
+  nothing      | ""                                       | false
+  prose        | "See each Final-Recipient above.\n"      | false
+  recipient    | "Final-Recipient: rfc822; bob\n--b--\n"  | true
+  indented     | "Action: failed\n FINAL-recipient : bob" | true
+  whole        | bounce("c", [note, report("bob")])       | true
+  encoded      | encoded_bounce                           | true
+}
+
+test "there's a problem exactly when a recipient follows a bounce's or a wrapper's closing boundary" {
+  epilogue = each(Epilogue.all)
+  gap = each("", " ", "\n")
+  last = each(copy note, returned(bounce("in", [note, report("inner")]) + "Final-Recipient: a\n"))
+  wrappers = each(0..3)
+  place = each(0..=wrappers)
+
+  var mail = multipart("report", "b", [note, report("ann"), last].first_items(each(2, 3)))
+  for depth in 0..=wrappers {
+    if depth > 0 {
+      mail = multipart("mixed", "m{depth}", [mail, last].first_items(depth))
+    }
+
+    if depth == place { mail = mail.trim_end() + gap + epilogue.text }
+  }
+
+  found = read(mail.replace("\n", each("\n", "\r\n")))
+  expect found.recipients.map(recipient => recipient.address) == ["ann"]
+
+  // A report runs on if the very boundary that should end it has more on its line.
+  if not found.problems.has(:runs_on) { expect found.problems.is_empty() != epilogue.has_recipient }
+}
+
+test "a recipient in a wrapper's later part is a problem unless it's in a returned message" {
+  field = "Final-Recipient: rfc822; bob\n"
+  (later, is_returned) = each(
+    (note + field, false),
+    (multipart("alternative", "c", [note, note + field]), false),
+    (returned(field), true),
+    (returned(bounce("c", [report("bob")]), "text/plain"), true),
+    (multipart("mixed", "c", [note, returned(field, "text/rfc822-headers")]), true),
+  )
+  found = read(multipart("mixed", "m", [multipart("report", "b", [note, report("ann")]), later]))
+  expect found.recipients.map(recipient => recipient.address) == ["ann"]
+  expect found.problems.is_empty() == is_returned
+}
