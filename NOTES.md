@@ -4,6 +4,9 @@
 - Is it right to complain of an unclosed bounce that returns another behind a quoted `>From ` line with
   a sender and a time? A bounce that's cut just after a `>`, with the next appended, has the very same
   bytes. So rule 11 wins: the records are written, and the exit code is 1.
+- Should a Final-Recipient in a wrapper's later part, such as a footer, get a complaint? The ticket asks
+  for one only ahead of that part, but rule 12 goes further. So it gets one, unless it's in a returned
+  message.
 
 ## Rules that must always hold
 1. A report inside the returned message is never taken for the bounce's own, even if the bounce
@@ -22,6 +25,7 @@
 10. A plain reply never gets a bounce refused. An unclosed multipart still can, even if it's a reply
     that quotes its boundary.
 11. Wherever a bounce in a mailbox is cut short, the next one is read with its own Date, or I'm told.
+12. A Final-Recipient after a closing boundary, outside any returned message, is never lost in silence.
 
 ## Other rules
 - `Action: failed` is `unknown` if the recipient also has a Will-Retry-Until or a 2.x.x status.
@@ -90,6 +94,10 @@
   may be missing, and a zone may come ahead of the year.
 - A mailbox's message is refused if a full `From ` line, other than its first, begins anywhere in its
   header or in that of a bounce that it wraps. For this, a header goes on to its first empty line.
+- If a Final-Recipient follows the closing boundary of a bounce or of its wrapper, the report's records
+  are written, and the exit code is 1. That boundary may have more on its line. The field has to begin
+  a line, or the rest of that one, apart from spaces. A Content-Type with `delivery-status` counts too.
+  In a wrapper's later part, text from a From or Received field on is taken for a returned message.
 - With several files, the exit code is the highest that any of them earns.
 - A folder that the command line names is read even if it's a link or its name begins with a dot. A
   slash at its end isn't doubled in its files' names. Pipes and devices beneath it are skipped.

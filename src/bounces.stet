@@ -1,5 +1,6 @@
 // Reads one saved bounce, from its bytes to its report.
 import extra/mime { Part }
+import ./epilogues
 import ./fields
 import ./from_lines
 import ./layout
@@ -55,9 +56,22 @@ pub fn read(mail: [u8], is_enclosed: Bool = false) -> Report {
   // This comes last, so that other mail gets its usual complaint.
   if is_enclosed { fail Unreadable.enclosed }
 
-  if layout.report_count(message) > 1 { report.problems.push(:more_reports) }
-  if may_hold_more_mail(mail, message, part) { report.problems.push(:more_mail) }
+  report.problems.append(unread_in(mail, message, part))
   report
+}
+
+// The signs of recipients outside the message's own report.
+fn unread_in(mail: [u8], message: Part, report: Part) -> List<reports.Problem> {
+  var problems = List<reports.Problem>()
+  if layout.report_count(message) > 1 { problems.push(:more_reports) }
+  if may_hold_more_mail(mail, message, report) { problems.push(:more_mail) }
+
+  // Either of those would usually be about the same recipients.
+  if problems.is_empty() and epilogues.has_recipient(mail, message, report) {
+    problems.push(:after_closing)
+  }
+
+  problems
 }
 
 // A bounce that's forwarded inline has the same parts as a real one in a multipart/mixed. But only

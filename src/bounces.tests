@@ -582,8 +582,9 @@ test "there's a problem exactly when a recipient follows a bounce's or a wrapper
   last = each(copy note, returned(bounce("in", [note, report("inner")]) + "Final-Recipient: a\n"))
   wrappers = each(0..3)
   place = each(0..=wrappers)
+  parts = each(2, 3)
 
-  var mail = multipart("report", "b", [note, report("ann"), last].first_items(each(2, 3)))
+  var mail = multipart("report", "b", [note, report("ann"), last].first_items(parts))
   for depth in 0..=wrappers {
     if depth > 0 {
       mail = multipart("mixed", "m{depth}", [mail, last].first_items(depth))
@@ -596,7 +597,17 @@ test "there's a problem exactly when a recipient follows a bounce's or a wrapper
   expect found.recipients.map(recipient => recipient.address) == ["ann"]
 
   // A report runs on if the very boundary that should end it has more on its line.
-  if not found.problems.has(:runs_on) { expect found.problems.is_empty() != epilogue.has_recipient }
+  runs_on = parts == 2 and place == 0 and gap != "\n" and epilogue != :nothing
+  expect found.problems.is_empty() != (epilogue.has_recipient or runs_on)
+}
+
+test "a closing boundary counts when it's repeated, or is ahead of the report" {
+  field = "Final-Recipient: rfc822; bob\n"
+  mail = each(bounce("b", [note, report("ann")]) + "--b--{field}", bounce("b", [
+    "{note}--b--{field}",
+    report("ann"),
+  ]))
+  expect addresses_in(mail) == ["ann"] and read(mail).problems == [:after_closing]
 }
 
 test "a recipient in a wrapper's later part is a problem unless it's in a returned message" {

@@ -25,7 +25,7 @@ pub fn is_returned_type(content_type: Str) -> Bool {
 }
 
 // A part with a mail's own fields is a message that was pasted in with no label around it.
-fn is_returned(part: Part) -> Bool {
+pub fn is_returned(part: Part) -> Bool {
   kind(part) == :returned_message
     or part.headers.get("from") is not none
     or part.headers.get("received") is not none

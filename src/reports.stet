@@ -27,6 +27,7 @@ pub table Problem  | message: Str {
   cut_short        | "the message ends inside its report, so recipients may be missing"
   more_reports     | "the message has another report, which may be a returned one and wasn't read"
   more_mail        | "the file may hold more than one message, and only the first was read"
+  after_closing    | "a recipient comes after the bounce's closing boundary, and wasn't read"
 }
 
 pub data Report { summary: Summary, recipients: List<Recipient>, problems: List<Problem> }
