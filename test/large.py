@@ -69,6 +69,10 @@ assert addresses("a large returned message", bounce("b", recipient("ann"), attac
 note = "boundary=bb\n" * 1_000_000 + "Content-Type: a/b; boundary=bb\n" * 200_000
 assert addresses("a large note", bounce("b", recipient("ann"), "", note)) == ["ann"]
 
+epilogue = "--b--\n" * 500_000 + "Content-Type: a/b\n".join(["--b--"] * 200_000)
+assert addresses("a large epilogue", plain + epilogue) == ["ann"]
+assert addresses("a recipient after it", plain + epilogue + recipient("bob"), exit_code=1) == ["ann"]
+
 nested = ""
 for depth in range(2_000):
     nested = bounce(f"level{depth}", recipient("inner"), nested)

@@ -75,3 +75,15 @@ assert files_in("deep nesting", mailbox(unclosed) + closings, problems=COUNT - 1
 
 quoting = POST + "Content-Type: a/b; boundary=c\n" * 200_000 + "--d\n" * 500_000
 assert files_in("many boundaries", mailbox([bounce(0, quoting), bounce(1)])) == names[:2]
+
+reply = "Content-Type: multipart/mixed; boundary=post\n\nI'm away.\n"
+between = mailbox([reply] + bounces[1:] + [POST + "--post--\n"])
+assert files_in("a reply copies a post's type", between, problems=2) == names[1:]
+
+appended = "".join(FROM_LINE + mail.rstrip() + "\n" for mail in unclosed) + "\n" + mailbox([bounce(COUNT)])
+assert files_in("no empty lines", appended, problems=1) == names[:2]
+
+header = "Subject: " + "From " * 100_000 + "\n"
+quoting = POST + "From " * 1_000_000 + "\n" + f">{FROM_LINE}" * 200_000
+flooded = mailbox([header + bounce(0, quoting, is_closed=False), bounce(1)])
+assert files_in("many From lines", flooded) == names[:2]
