@@ -116,9 +116,10 @@ fn LooseEnds.add_message(edit self, mail: [u8]) {
   from mail
 
   outermost = Headers.parse(mail)
-  @may_hold_mail = is_bounce(outermost) or not @open_boundaries.is_empty()
-  if multipart_boundary(outermost) is some(boundary) {
-    @needs_part = if is_bounce(outermost) { none } else { boundary }
+  label = outermost.content_type()
+  @may_hold_mail = label == "multipart/report" or not @open_boundaries.is_empty()
+  if label.starts_with("multipart/") {
+    @needs_part = if label == "multipart/report" { none } else { boundary_in(outermost) }
   }
 
   starts = mail.lower_ascii().find_all_bytes("\ncontent-type")
@@ -128,17 +129,13 @@ fn LooseEnds.add_message(edit self, mail: [u8]) {
     header = Headers.parse(section)
     if boundary_in(header) is some(boundary) {
       @depths.get_or_insert(boundary, []).push(@open_boundaries.size)
-    }
-
-    if @may_hold_mail and is_bounce(header) and multipart_boundary(header) is some(boundary) {
-      @open_boundaries.push(boundary)
+      if @may_hold_mail and header.content_type() == "multipart/report" { @open(boundary) }
     }
 
     for line_end in section.find_all_bytes("\n--") {
       name = section[line_end + 3..].cut('\n').0.trim_end()
       if @needs_part == name {
-        @open_boundaries.push(name)
-        @may_hold_mail = true
+        @open(name)
         @needs_part = none
       }
 
@@ -146,10 +143,10 @@ fn LooseEnds.add_message(edit self, mail: [u8]) {
     }
 
     @awaits_returned_message =
-      layout.is_returned_type(header.content_type()) and header.raw.size == section.size
+      header.raw.size == section.size and layout.is_returned_type(header.content_type())
   }
 
-  if layout.is_returned_type(outermost.content_type()) { @may_hold_mail = true }
+  if layout.is_returned_type(label) { @may_hold_mail = true }
 }
 
 fn LooseEnds.add_boundary_line(edit self, name: [u8]) {
@@ -166,13 +163,12 @@ fn LooseEnds.add_boundary_line(edit self, name: [u8]) {
   }
 }
 
-fn is_bounce(header: Headers) -> Bool { header.content_type() == "multipart/report" }
-
 // An empty boundary doesn't count, since the "-- " above any signature would match it.
-fn multipart_boundary(header: Headers) -> List<u8>? {
-  boundary = try boundary_in(header)
-  if boundary.is_empty() or not header.content_type().starts_with("multipart/") { return none }
-  boundary
+fn LooseEnds.open(edit self, boundary: [u8]) {
+  if boundary.is_empty() { return }
+
+  @open_boundaries.push(boundary)
+  @may_hold_mail = true
 }
 
 fn boundary_in(header: Headers) -> List<u8>? {
