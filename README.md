@@ -89,9 +89,13 @@ Your server should write `>From ` for a message's own lines that start with `Fro
 line between messages. If it doesn't:
 - A bounce is split at such a line, and each piece is numbered. A report in a later piece may be a
   returned one, so it's refused, with exit code 1. The signs of that are that the `From ` line is the
-  first in a part that's labeled as a returned message, or that the bounce's boundary comes again
-  further on.
+  first in a part that's labeled as a returned message, or that an earlier message's unclosed boundary
+  comes again further on. That has to be a multipart/report, or another multipart in which a part has
+  begun, and the boundary can't be empty. The complaint names the earlier message, or the first of
+  several, as in `(see bounces.mbox#1)`.
 - A message with no empty line ahead of it isn't read, and the one before it gets exit code 1.
+- If a write was cut short in a header, the next message's `From ` line ends up in that header. Both
+  are refused, with exit code 1, since the Date may be the lost one's.
 
 ## Who to drop
 `--tally` writes one line for each subscriber in place of the records, in byte order of address:
@@ -146,22 +150,22 @@ Both need `--tally`.
   returned one. It's refused.
 - A bounce whose header has a stray line ahead of its Content-Type, even a badly wrapped Subject. It
   looks like a notice with an old bounce pasted in, so it's refused.
-- Noticing every pasted bounce. One can still be taken for the outer one if it has no From and joins
-  the header with no stray line ahead of the first Content-Type, or if it shares the outer boundary
-  and declares it in a garbled way.
-- A report that isn't the first or second part, or whose MIME boundary is missing.
+- A bounce that's forwarded inline, since it would count again on the forward's Date. A report is
+  refused if its message's Subject begins with `Fwd:` or `Fw:`, unless that's a multipart/report.
+- A report that isn't the first or second part, or whose MIME boundary is missing. A boundary isn't
+  found if it's declared with a comment touching it, as in `B(report)`, or with a backslash in quotes.
 - A second report in the same bounce. It may be a returned message, so it's skipped, with exit code 1.
-- Noticing every returned bounce that has an unquoted `From ` line in a mailbox. With neither of the
-  two signs above, it looks just like the next message, and is read as one. That takes an outer
-  bounce that's only prose, or that's cut short, or whose boundary an unclosed inner one shares.
+  If a wrapper's first part is a bounce and its second is a report, neither is read.
 - Other ways to split a mailbox, such as by Content-Length.
-- Noticing every second bounce in a file. A missing closing boundary alone is no problem, so a second
-  bounce after an unclosed one may be missed, with exit code 0, unless it's in a mailbox and has its
-  `From ` line.
 - Telling whose every field is when recipients run together. A status, date or explanation that's
   written ahead of someone's address goes to the recipient above, if they have none. And a neighbor
   with no Action, as in a report that's cut short, may be taken for more of the same person.
-- A recipient whose lines are indented under an explanation. They're read as more of its text.
+- A recipient whose lines are indented under an explanation. They're read as more of its text. So is
+  an indented Will-Retry-Until there, which then doesn't stop `failed`.
+- Keeping all of every explanation. Its start may be taken for its type, so `Rejected (no user); bye`
+  gives `bye`, and an unindented `X-` line ends it.
+- Warning of every odd address. `ann@x.org;` and `mailto:ann@x.org` stay as written, and
+  `Dr. ann@x.org` gives `Dr.ann@x.org`.
 - Addresses of other types than rfc822 and utf-8, such as X.400's. They're left as written, with no
   warning.
 - Extension fields, such as X-Postfix-Queue-ID, and Localized-Diagnostic.
@@ -171,14 +175,64 @@ Both need `--tally`.
 - Checking that a bounce is genuine. Anyone can forge one, and signatures aren't verified. A tally
   takes each Date at its word, even one in the future.
 
+## What can still go wrong
+Damaged or pasted mail is recognized by signs, which NOTES.md gives exactly. They can be wrong both ways.
+
+**An old bounce can be read as a real one,** often with exit code 0, if:
+- It's forwarded inline as a multipart/report, or under another Subject, such as `WG:`, `Re: Fwd:`,
+  `[list] Fwd:` or an encoded one.
+- It's pasted in with no From field, and joins the header with no stray line ahead of the first
+  Content-Type. Or it has no From or Received, and is the first part of a wrapper whose second part
+  isn't a report.
+- It's pasted in and shares the outer boundary, but declares that in a garbled way or not at all.
+- It's returned in a mailbox behind an unquoted `From ` line, with neither of the signs under
+  "Mailboxes". That can happen if the outer bounce:
+  - is only prose, is cut short, or returns it after the closing boundary
+  - isn't a multipart/report, and returns it ahead of its first part
+  - has a boundary that's empty, undeclared, ends in a space, looks like `=?…?=`, or is shared by an
+    unclosed inner bounce
+  - was itself appended with no empty line, behind a `From ` line that's quoted or has no sender and time
+
+**A good bounce can be refused,** always with exit code 1. If it told of a delivery, someone may then be
+advised `drop` who shouldn't be, so read the complaints first. That happens if:
+- It comes between an unclosed multipart and a later message that quotes that one's boundary. A reply
+  that copies the type multipart/report counts as one, and so does a reply that copies another
+  multipart's type and a boundary line, or pastes in a multipart with an unquoted `From ` line.
+- It comes straight after a bounce that was cut just where its returned message would begin.
+- It isn't a multipart/report, and its server copied a Subject that begins with `Fwd:` or `Fw:`.
+- It's in a mailbox, and a field in its header quotes a `From ` line with its sender and time.
+- A gateway wrapped it, and added a report as the second part.
+
+**A bounce or a recipient can be lost or misdated** with exit code 0:
+- A cut in a header is noticed only if the next `From ` line has a sender of one word and a time like
+  `Tue Dec  8 09:00:00 2026`. Otherwise the next bounce may get the lost one's Date. A cut just after a
+  line's opening `>` needs the same.
+- After a cut in mid-line in a returned message, the next message is missed if it has no report. After
+  any cut there, it can also be missed if it happens to have the cut bounce's closing boundary.
+- In a file that isn't a mailbox, a second bounce after an unclosed one may be missed. A mailbox that
+  was saved with a byte order mark is such a file.
+- After a closing boundary, only a Final-Recipient field or a report's Content-Type is noticed, and not
+  a lone Original-Recipient, or a field that's quoted or encoded. Nor is a field in the bounce's note or
+  in its other text parts.
+
+**A complaint can be needless,** though the records are still written. An unclosed bounce in a mailbox
+gets one if it returns a bounce behind a `>From ` line with a sender and a time, since a cut just after
+the `>` looks the same. So does a wrapped bounce whose footer has a Final-Recipient field.
+
+**A tally can mislead:**
+- It trusts Original-Recipient, even if a server puts the list's own address there.
+- Each spelling of an address is a subscriber, so a delivery to `"ann"@x.org` cancels nothing of
+  ann@x.org's.
+- Records are unclear, and so never hard or a delivery, if a line of spaces is all that separates them.
+  So is a failure with any Will-Retry-Until, even an empty one.
+- A Date whose comment has an escaped parenthesis can't be read, so that bounce is left out.
+
 ## What's proved and what's tested
 The proofs hold for every input, on runs that don't crash or run out of memory. The numbers are those
 of the rules in NOTES.md.
 
 No proof says that every good bounce is read, or that each message in a mailbox is really one whole
-email. If a mailbox has a damaged or sloppy message, good bounces can be refused, a bounce can be lost
-or get another's Date, and a returned bounce can be read as a real one. That can break rules 1 and 5
-to 9, sometimes with exit code 0. REVIEWS.md has examples.
+email. The cases under "What can still go wrong" can break rules 1 and 5 to 12.
 
 **1. Never the inner report**
 - Proved: A message's records come from one part, which is labeled as a report and is the first or
@@ -189,8 +243,8 @@ to 9, sometimes with exit code 0. REVIEWS.md has examples.
   field.
 - Only tested: Splitting the mail into parts, which extra/mime does. Getting the report's text from
   its part, including what's in the part's header. Noticing a pasted message that shares the
-  bounce's boundary or header. That goes by the signs in NOTES.md, and "What's left out" says
-  what they miss. Noticing that a mailbox's message is inside an earlier one.
+  bounce's boundary or header, or passes for a wrapped bounce, as when its From is between badly
+  wrapped fields. Noticing that a mailbox's message is inside an earlier one.
 
 **2. Delayed is never failed**
 - Proved: A record is `failed` only if the report's text has a block with that address, in which
@@ -235,8 +289,8 @@ to 9, sometimes with exit code 0. REVIEWS.md has examples.
   subscriber with a record that isn't ignored has one line, in order, whose `days` and `advice` are
   just as described, with or without `--since`.
 - Only tested: Finding a folder's files, reading a Date, recognizing a delivery, taking a code from an
-  explanation, and passing the records and options to the tally. Choosing the `evidence`, and writing
-  the JSON.
+  explanation, and passing the records and options to the tally. Refusing a forwarded bounce.
+  Choosing the `evidence`, and writing the JSON.
 
 **7. Order and repeats don't matter**
 - Proved: Two tallies of the same records, in any order, from any files and however often each is
@@ -251,9 +305,19 @@ to 9, sometimes with exit code 0. REVIEWS.md has examples.
   ahead of it.
 
 **9. A mailbox tallies as its bounces do**
-- Only tested: Generated mailboxes give the same records, tally, problems and exit code as their
-  messages do in files of their own. A real one may not, even if your server writes it as "Mailboxes"
-  says, since one sloppy message can get the good bounces after it refused.
+- Proved: Given the earlier messages that one may be inside, the first of them is chosen.
+- Only tested: Finding those messages, and naming the chosen one in the complaint. Generated mailboxes
+  with no message inside another give the same records, tally, problems and exit code as their messages
+  do in files of their own.
+
+**10. A plain reply gets no bounce refused**
+- Only tested: With generated replies that copy a post's type, and quote boundaries and labels.
+
+**11. After a cut, the next bounce has its own Date, or you're told**
+- Only tested: With plain and wrapped bounces that are cut at every byte.
+
+**12. No Final-Recipient after a closing boundary is lost in silence**
+- Only tested: After a bounce's boundary and each wrapper's, on the same line or a later one.
 
 Rules 6 and 7 are proved from the records and their times to the tally's lines, in the terms of
 src/counting.stet. Rules 2 to 5 are proved from the report's decoded text to its records. The terms

@@ -1,4 +1,5 @@
 # Reviews
+Each review describes the program at the commit that it names. README.md has the limits that remain.
 
 ## 2027-01-06, at 1d8c1cb
 Four bugs were found. The first three need a mailbox with a damaged or sloppy message in it.
