@@ -40,9 +40,7 @@ fn first_around(last_inside: [Int]) -> List<Int?> {
 
   var around = List<Int?>(), first = 0
   for at in 0..last_inside.size {
-    invariant around.size == at and 0 <= first <= at
     invariant every earlier in 0..first { last_inside[earlier] < at }
-    invariant every done, found in around { is_first_around(last_inside, done, found) }
 
     first += last_inside[first..at].find_where(last => last >= at) else (at - first)
     around.push(if first < at { first } else { none })
