@@ -22,8 +22,8 @@
 8. Each bounce in a mailbox is read once, or I'm told that something in that file wasn't read.
 9. A tally of a mailbox gives the same `days` and `advice` as its bounces do in files of their own,
    except that a report that may be inside an earlier message is refused.
-10. A plain reply never gets a bounce refused. An unclosed multipart still can, even if it's a reply
-    that quotes its boundary.
+10. A plain reply never gets a bounce refused. An earlier unclosed multipart still can, even if its
+    boundary comes again only in such a reply.
 11. Wherever a bounce in a mailbox is cut short, the next one is read with its own Date, or I'm told.
 12. A Final-Recipient after a closing boundary, outside any returned message, is never lost in silence.
 
