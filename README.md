@@ -70,7 +70,8 @@ Every key is always there, and is null if the report doesn't give it.
 | 3 | The output couldn't be written. |
 | 141 | The output's reader went away, as `head` does. |
 
-Problems go to standard error with the file's name, and the other files are still read.
+Problems go to standard error with the file's name, and the other files are still read. The exit code
+is the highest that any of them earns.
 
 ## Mailboxes
 A file that begins with `From ` is a mailbox (mbox), whether it's named, found in a folder or given on
@@ -232,7 +233,7 @@ The proofs hold for every input, on runs that don't crash or run out of memory. 
 of the rules in NOTES.md.
 
 No proof says that every good bounce is read, or that each message in a mailbox is really one whole
-email. The cases under "What can still go wrong" can break rules 1 and 5 to 12.
+email. The cases under "What can still go wrong" can break rules 1 and 5 to 8.
 
 **1. Never the inner report**
 - Proved: A message's records come from one part, which is labeled as a report and is the first or
@@ -280,6 +281,11 @@ email. The cases under "What can still go wrong" can break rules 1 and 5 to 12.
 - Only tested: Which message a problem gets, printing it, the exit code, and going on to the next
   file. Noticing a recipient inside another field, a bounce that's cut short, a second report or a
   second message.
+- Proved: A mailbox is split at every `From ` line that follows an empty line, and nowhere else. Each
+  piece is one message, in order and as written, apart from an empty line at its end. Any other file
+  is one message, unchanged.
+- Only tested: That each piece is then read and numbered. That after a cut at any byte, the next bounce
+  has its own Date or you're told. Noticing a Final-Recipient after a closing boundary.
 
 **6. Nobody is dropped too soon**
 - Proved: Someone is advised `drop` only if they have hard records on at least `--drop-after`
@@ -297,27 +303,12 @@ email. The cases under "What can still go wrong" can break rules 1 and 5 to 12.
   repeated, have the same subscribers, with the same `days` and `advice`.
 - Only tested: Gathering those records from the files.
 
-**8. Each bounce in a mailbox is read once**
-- Proved: A mailbox is split at every `From ` line that follows an empty line, and nowhere else. Each
-  piece is one message, in order and as written, apart from an empty line at its end. Any other file
-  is one message, unchanged.
-- Only tested: That each piece is then read and numbered. Noticing a message that has no empty line
-  ahead of it.
-
-**9. A mailbox tallies as its bounces do**
+**8. A mailbox tallies as its bounces do**
 - Proved: Given the earlier messages that one may be inside, the first of them is chosen.
 - Only tested: Finding those messages, and naming the chosen one in the complaint. Generated mailboxes
   with no message inside another give the same records, tally, problems and exit code as their messages
-  do in files of their own.
-
-**10. A plain reply gets no bounce refused**
-- Only tested: With generated replies that copy a post's type, and quote boundaries and labels.
-
-**11. After a cut, the next bounce has its own Date, or you're told**
-- Only tested: With plain and wrapped bounces that are cut at every byte.
-
-**12. No Final-Recipient after a closing boundary is lost in silence**
-- Only tested: After a bounce's boundary and each wrapper's, on the same line or a later one.
+  do in files of their own. Generated replies that copy a post's type, and quote boundaries and labels,
+  get no bounce refused.
 
 Rules 6 and 7 are proved from the records and their times to the tally's lines, in the terms of
 src/counting.stet. Rules 2 to 5 are proved from the report's decoded text to its records. The terms
