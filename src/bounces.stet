@@ -85,10 +85,10 @@ fn is_forwarded(message: Part) -> Bool {
 // Whether a mailbox's next message begins in the header of this one, or of the bounce that it
 // wraps. The report would then be the next one's, and the Date might not be.
 fn has_cut_header(mail: [u8], message: Part, report: Part) -> Bool {
-  mail.starts_with("From ") and layout.multiparts_around(message, report).any(multipart => {
+  from_lines.is_at_start(mail) and layout.multiparts_around(message, report).any(multipart => {
     // The mail's first byte is left out, so that its own From line isn't found.
     header = layout.header_lines(mail[max(multipart.start, 1)..report.start])
-    header.any(line => not from_lines.find_all(line).is_empty())
+    header.any(line => from_lines.is_in(line))
   })
 }
 
@@ -97,7 +97,7 @@ fn may_hold_more_mail(mail: [u8], message: Part, report: Part) -> Bool {
 
   // With no closing boundary, the last part takes in whatever was appended to the mailbox.
   may_end_at = if last.end == message.end { report.end } else { last.end }
-  (mail.starts_with("From ") and has_joined_message(mail[may_end_at..]))
+  (from_lines.is_at_start(mail) and has_joined_message(mail[may_end_at..]))
     or mail[last.end..].lower_ascii().contains("\ncontent-type:")
 }
 
@@ -109,20 +109,11 @@ fn has_joined_message(text: [u8]) -> Bool {
     if follows_from_line and layout.header_field_name(line) is not none { return true }
     if has_seen_from and line.lower_ascii().contains("delivery-status") { return true }
 
-    follows_from_line = line.starts_with("From ")
-    if may_have_from_line(line) { has_seen_from = true }
+    follows_from_line = from_lines.is_at_start(line)
+    if from_lines.may_be_in(line) { has_seen_from = true }
   }
 
   false
-}
-
-// A quoted "From " counts only with a sender and a time, in case the cut came just after a ">".
-fn may_have_from_line(line: [u8]) -> Bool {
-  if line.starts_with(">") and line.trim_start_chars(">").strip_prefix("From ") is some(rest) {
-    return rest.contains("From ") or not from_lines.find_all(line).is_empty()
-  }
-
-  line.contains("From ")
 }
 
 // If no blank line follows the part's header, the report begins in what was read as more of it.

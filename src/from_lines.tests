@@ -26,3 +26,22 @@ test "prose isn't a From line" {
   )
   expect find_all(text) == []
 }
+
+// What may come ahead of "From " on its line, and who may have written that to quote it.
+table Prefix | text: Str | by_person: Bool | by_server: Bool {
+  nothing    | ""        | false           | false
+  indent     | " "       | false           | false
+  cut        | "<p>"     | false           | false
+  mark       | ">"       | true            | true
+  marks      | ">>"      | true            | true
+  spaced     | "> > "    | true            | false
+  indented   | "\t>"     | true            | false
+}
+
+test "any quoting hides a From line from find_unquoted, but only a server's does from may_be_in" {
+  prefix = each(Prefix.all)
+  full = "{prefix.text}From a Tue Dec  8 09:00:00 2026"
+  expect find_unquoted("To: a\n{full}").is_empty() == prefix.by_person
+  expect may_be_in("{prefix.text}From the editor") != prefix.by_server
+  expect may_be_in(full) and is_in(full)
+}

@@ -4,6 +4,7 @@
 // part, after a note for people to read, or as the first if there's no note. Whatever comes later
 // may be the returned message, however it's labeled.
 import extra/mime { Part }
+import ./from_lines
 
 // A `wrapper` is what a gateway puts around a bounce to add a footer or a signature. Some servers
 // use one in place of multipart/report too.
@@ -205,7 +206,7 @@ pub fn has_prose_ahead_of_type(mail: [u8]) -> Bool {
   for at, line in header_lines(mail.strip_prefix("\u{feff}") else mail) {
     if header_field_name(line) is some(name) {
       if name.equals_no_case_ascii("content-type") { return has_prose }
-    } else if not indents.has(line[0]) and not (at == 0 and line.starts_with("From ")) {
+    } else if not indents.has(line[0]) and not (at == 0 and from_lines.is_at_start(line)) {
       has_prose = true
     }
   }

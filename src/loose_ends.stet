@@ -39,8 +39,8 @@ pub fn of(piece: [u8]) -> LooseEnds {
 // Further messages may have been appended with no empty line ahead of them.
 fn messages_in(piece: [u8]) -> List<[u8]> {
   var messages = List<[u8]>(), start = 0
-  for at in from_lines.find_all(piece) {
-    if at == 0 or ends_with_quote_marks(piece[..at]) { continue }
+  for at in from_lines.find_unquoted(piece) {
+    if at == 0 { continue }
 
     messages.push(piece[start..at])
     start = at
@@ -48,14 +48,6 @@ fn messages_in(piece: [u8]) -> List<[u8]> {
 
   messages.push(piece[start..])
   messages
-}
-
-const quote_marks = ascii_set("> \t")
-
-// Whether the text's last line has a ">", and nothing else but more of them and spaces.
-fn ends_with_quote_marks(text: [u8]) -> Bool {
-  before = text.trim_end_chars(quote_marks)
-  before.ends_with("\n") and text[before.size..].has('>')
 }
 
 // A stretch of a message that has at most one Content-Type, and the header that it begins with.
