@@ -3,9 +3,11 @@ import extra/mime { Part }
 import ./epilogues
 import ./fields
 import ./from_lines
+import ./headers
 import ./layout
 import ./recipients
 import ./reports { Report }
+import ./tangles
 
 pub table Unreadable | message: Str {
   no_report          | "the message has no delivery report of its own"
@@ -29,7 +31,7 @@ pub fn read(mail: [u8], is_enclosed: Bool = false) -> Report {
   spec whole = mime.parse(mail, mime.Limits {}).0
   claim if succeeds {
     layout.own_report(whole) is some(own)
-      and not layout.is_tangled(whole, own)
+      and not tangles.is_tangled(whole, own)
       and is_reading_of(
         result,
         reports.parse(report_text(mail, own), layout.is_cut_short(whole, own)),
@@ -37,7 +39,7 @@ pub fn read(mail: [u8], is_enclosed: Bool = false) -> Report {
   }
 
   // This comes first, since the parser may take such prose for the start of the body.
-  if layout.has_prose_ahead_of_type(mail) { fail Unreadable.tangled }
+  if tangles.has_prose_ahead_of_type(mail) { fail Unreadable.tangled }
 
   // The parser's complaints are about the whole mail, and most are about the returned message,
   // which may be as malformed as it likes.
@@ -48,7 +50,7 @@ pub fn read(mail: [u8], is_enclosed: Bool = false) -> Report {
 
   part = layout.own_report(message) else fail Unreadable.no_report
   if is_forwarded(message) { fail Unreadable.forwarded }
-  if layout.is_tangled(message, part) { fail Unreadable.tangled }
+  if tangles.is_tangled(message, part) { fail Unreadable.tangled }
   if has_cut_header(mail, message, part) { fail Unreadable.cut_header }
 
   var report = reports.parse(report_text(mail, part), layout.is_cut_short(message, part))
@@ -78,7 +80,7 @@ fn unread_in(mail: [u8], message: Part, report: Part) -> List<reports.Problem> {
 // a server writes a multipart/report, and it may have copied the Subject of the mail that failed.
 fn is_forwarded(message: Part) -> Bool {
   message.headers.content_type() != "multipart/report"
-    and layout.header_values(message, "subject").first() is some(subject)
+    and headers.values_in(message, "subject").first() is some(subject)
     and (subject.starts_with_no_case_ascii("fwd:") or subject.starts_with_no_case_ascii("fw:"))
 }
 
@@ -87,7 +89,7 @@ fn is_forwarded(message: Part) -> Bool {
 fn has_cut_header(mail: [u8], message: Part, report: Part) -> Bool {
   from_lines.is_at_start(mail) and layout.multiparts_around(message, report).any(multipart => {
     // The mail's first byte is left out, so that its own From line isn't found.
-    header = layout.header_lines(mail[max(multipart.start, 1)..report.start])
+    header = headers.lines_in(mail[max(multipart.start, 1)..report.start])
     header.any(line => from_lines.is_in(line))
   })
 }
@@ -106,7 +108,7 @@ fn may_hold_more_mail(mail: [u8], message: Part, report: Part) -> Bool {
 fn has_joined_message(text: [u8]) -> Bool {
   var follows_from_line = false, has_seen_from = false
   for line in text.split('\n') {
-    if follows_from_line and layout.header_field_name(line) is not none { return true }
+    if follows_from_line and headers.field_name(line) is not none { return true }
     if has_seen_from and line.lower_ascii().contains("delivery-status") { return true }
 
     follows_from_line = from_lines.is_at_start(line)

@@ -1,10 +1,9 @@
-// Finds a bounce's own report among its MIME parts.
+// Finds a bounce's own report among its MIME parts, and the multiparts that are around it.
 //
 // This isn't a search of the tree. It looks only where RFC 6522 puts the report: as the second
 // part, after a note for people to read, or as the first if there's no note. Whatever comes later
 // may be the returned message, however it's labeled.
 import extra/mime { Part }
-import ./from_lines
 
 // A `wrapper` is what a gateway puts around a bounce to add a footer or a signature. Some servers
 // use one in place of multipart/report too.
@@ -24,6 +23,9 @@ fn kind(part: Part) -> Kind { kind_of_type(part.headers.content_type()) }
 pub fn is_returned_type(content_type: Str) -> Bool {
   kind_of_type(content_type) == :returned_message
 }
+
+// Whether the part is a report that isn't itself a returned message.
+pub fn is_report(part: Part) -> Bool { kind(part) == :report and not is_returned(part) }
 
 // A part with a mail's own fields is a message that was pasted in with no label around it.
 pub fn is_returned(part: Part) -> Bool {
@@ -110,7 +112,7 @@ pub fn own_report(message: Part) -> read Part? {
   if kind(message) == :wrapper and own_report(first) is some(wrapped) { return wrapped }
 
   second = try message.parts.get(1)
-  if kind(second) == :report and not is_returned(second) { second } else { none }
+  if is_report(second) { second } else { none }
 }
 
 // Counts the reports anywhere in the message, except in a returned message.
@@ -121,7 +123,7 @@ pub fn report_count(message: Part) -> Int {
 }
 
 // Whether the message's own report is inside its first part.
-fn is_wrapped(message: Part, report: Part) -> Bool {
+pub fn is_wrapped(message: Part, report: Part) -> Bool {
   first = message.parts[0]
   first.start < report.start < first.end
 }
@@ -138,126 +140,4 @@ pub fn multiparts_around(message: Part, report: Part) -> List<read Part> {
 pub fn is_cut_short(message: Part, report: Part) -> Bool {
   report.end == message.end
     or (is_wrapped(message, report) and is_cut_short(message.parts[0], report))
-}
-
-// Whether the report may only seem to be the message's own, because another message was pasted in
-// ahead of it and the two have run together. The second's header may have joined the first's, it
-// may pass for a wrapped bounce, or it may use the same boundary, so that its parts are read as the
-// first's.
-pub fn is_tangled(message: Part, report: Part) -> Bool {
-  if may_be_two_headers(message) or begins_with_pasted_bounce(message, report) { return true }
-
-  boundary = message.headers.param_lossy("content-type", "boundary") else return true
-  ahead = message.body[..report.start - message.body_start]
-  if [ahead, as_quoted_printable(ahead)[..]].any(text => declares_boundary(text, boundary)) {
-    return true
-  }
-
-  is_wrapped(message, report) and is_tangled(message.parts[0], report)
-}
-
-// Two headers that have run together have two From fields, or have the prose between them.
-fn may_be_two_headers(message: Part) -> Bool {
-  header_values(message, "from").size > 1 or has_prose_ahead_of_type(message.headers.raw)
-}
-
-// A gateway that wraps a bounce leaves none of the mail's own fields on it, and adds no report.
-fn begins_with_pasted_bounce(message: Part, report: Part) -> Bool {
-  first = message.parts[0]
-  if ["from", "received"].any(name => not header_values(first, name).is_empty()) { return true }
-
-  is_wrapped(message, report)
-    and message.parts.get(1) is some(second)
-    and kind(second) == :report
-    and not is_returned(second)
-}
-
-// The values of the part's fields with this name. extra/mime may end a header at a badly wrapped
-// line, so a multipart's is read on from there, up to an empty line or its first part.
-pub fn header_values(part: Part, name: Str) -> List<List<u8>> {
-  values = part.headers.get_all(name)
-  first = part.parts.first() else return values
-  if part.headers.raw.ends_with("\n\n") or part.headers.raw.ends_with("\n\r\n") { return values }
-
-  var rest = List<u8>()
-  for line in header_lines(part.body[..first.start - part.body_start]) {
-    is_fold = indents.has(line[0]) and not rest.is_empty()
-    if is_fold or header_field_name(line) is not none { rest.extend(concat([line, "\n"])) }
-  }
-
-  values + mime.Headers.parse(rest).get_all(name)
-}
-
-// The lines ahead of the first empty one, as they were sent.
-pub fn header_lines(mail: [u8]) -> List<[u8]> {
-  var lines = List<[u8]>()
-  for line in mail.split('\n') {
-    if line.is_empty() or line == "\r" { break }
-    lines.push(line)
-  }
-
-  lines
-}
-
-// Whether the mail's header has a line that's neither a field nor a fold ahead of its Content-Type.
-// This reads the lines as they were sent, since extra/mime leaves some of those out of its fields.
-pub fn has_prose_ahead_of_type(mail: [u8]) -> Bool {
-  var has_prose = false
-  for at, line in header_lines(mail.strip_prefix("\u{feff}") else mail) {
-    if header_field_name(line) is some(name) {
-      if name.equals_no_case_ascii("content-type") { return has_prose }
-    } else if not indents.has(line[0]) and not (at == 0 and from_lines.is_at_start(line)) {
-      has_prose = true
-    }
-  }
-
-  false
-}
-
-const indents = ascii_set(" \t")
-
-// A name in a mail's header may have any visible character (RFC 5322, section 2.2).
-pub fn header_field_name(line: [u8]) -> [u8]? {
-  (before, some(_)) = line.cut(':') else return none
-  name = before.trim_end_chars(indents)
-  if not name.is_empty() and name.all(c => c is '!'..='~') { name } else { none }
-}
-
-// What the text says if it's in quoted-printable, as a pasted message may be.
-fn as_quoted_printable(text: [u8]) -> List<u8> {
-  var decoder = mime.Decoder.new(:quoted_printable), decoded = List<u8>()
-  decoder.push(text, edit decoded)
-  decoder.end_lossy(edit decoded)
-  decoded
-}
-
-// Whether the text has this boundary in a Content-Type field, however that's spelled, or has it
-// after "boundary=" anywhere, since pasting may have damaged the field.
-fn declares_boundary(text: [u8], boundary: Str) -> Bool {
-  lowered = text.lower_ascii()
-  starts = lowered.find_all_bytes("content-type")
-  for at, start in starts {
-    header = mime.Headers.parse(text[start..starts.get(at + 1) else text.size])
-    if header.param_lossy("content-type", "boundary")?.trim_end() == boundary.trim_end() {
-      return true
-    }
-  }
-
-  wanted = boundary.lower_ascii()
-  var rest = lowered[..]
-  while rest.cut_bytes("boundary") is (_, some(after)) {
-    rest = after
-    value = after.trim_start().strip_prefix("=") else continue
-    if begins_with_value(value, wanted) { return true }
-  }
-
-  false
-}
-
-const parameter_ends = ascii_set("\"; \t\r\n(")
-
-fn begins_with_value(text: [u8], value: Str) -> Bool {
-  written = text.trim_start()
-  after = (written.strip_prefix("\"") else written).strip_prefix(value) else return false
-  after.is_empty() or parameter_ends.has(after[0])
 }
