@@ -4,7 +4,7 @@ import ./epilogues
 import ./fields
 import ./from_lines
 import ./headers
-import ./layout
+import ./layout { Multipart }
 import ./recipients
 import ./reports { Report }
 import ./tangles
@@ -31,7 +31,8 @@ pub fn read(mail: [u8], is_enclosed: Bool = false) -> Report {
   spec whole = mime.parse(mail, mime.Limits {}).0
   claim if succeeds {
     layout.own_report(whole) is some(own)
-      and not tangles.is_tangled(whole, own)
+      and layout.multiparts_around(whole, own) is some(multiparts)
+      and not tangles.is_tangled(multiparts, own)
       and is_reading_of(
         result,
         reports.parse(report_text(mail, own), layout.is_cut_short(whole, own)),
@@ -50,26 +51,30 @@ pub fn read(mail: [u8], is_enclosed: Bool = false) -> Report {
 
   part = layout.own_report(message) else fail Unreadable.no_report
   if is_forwarded(message) { fail Unreadable.forwarded }
-  if tangles.is_tangled(message, part) { fail Unreadable.tangled }
-  if has_cut_header(mail, message, part) { fail Unreadable.cut_header }
+
+  // Without a boundary, a pasted message that shares it couldn't be noticed.
+  around = layout.multiparts_around(message, part) else fail Unreadable.tangled
+  if tangles.is_tangled(around, part) { fail Unreadable.tangled }
+  if has_cut_header(mail, around, part) { fail Unreadable.cut_header }
 
   var report = reports.parse(report_text(mail, part), layout.is_cut_short(message, part))
 
   // This comes last, so that other mail gets its usual complaint.
   if is_enclosed { fail Unreadable.enclosed }
 
-  report.problems.append(unread_in(mail, message, part))
+  report.problems.append(unread_in(mail, around, part))
   report
 }
 
 // The signs of recipients outside the message's own report.
-fn unread_in(mail: [u8], message: Part, report: Part) -> List<reports.Problem> {
+fn unread_in(mail: [u8], around: [Multipart], report: Part) -> List<reports.Problem> {
+  message = around[0].part
   var problems = List<reports.Problem>()
   if layout.report_count(message) > 1 { problems.push(:more_reports) }
   if may_hold_more_mail(mail, message, report) { problems.push(:more_mail) }
 
   // Either of those would usually be about the same recipients.
-  if problems.is_empty() and epilogues.has_recipient(mail, message, report) {
+  if problems.is_empty() and epilogues.has_recipient(mail, around, report) {
     problems.push(:after_closing)
   }
 
@@ -86,10 +91,10 @@ fn is_forwarded(message: Part) -> Bool {
 
 // Whether a mailbox's next message begins in the header of this one, or of the bounce that it
 // wraps. The report would then be the next one's, and the Date might not be.
-fn has_cut_header(mail: [u8], message: Part, report: Part) -> Bool {
-  from_lines.is_at_start(mail) and layout.multiparts_around(message, report).any(multipart => {
+fn has_cut_header(mail: [u8], around: [Multipart], report: Part) -> Bool {
+  from_lines.is_at_start(mail) and around.any(multipart => {
     // The mail's first byte is left out, so that its own From line isn't found.
-    header = headers.lines_in(mail[max(multipart.start, 1)..report.start])
+    header = headers.lines_in(mail[max(multipart.part.start, 1)..report.start])
     header.any(line => from_lines.is_in(line))
   })
 }

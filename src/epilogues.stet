@@ -1,21 +1,19 @@
 // Notices recipients who come after a bounce's closing boundary, where no report is read.
 import extra/mime { Part }
-import ./layout
+import ./layout { Multipart }
 
-pub fn has_recipient(mail: [u8], message: Part, report: Part) -> Bool {
-  around = layout.multiparts_around(message, report)
+pub fn has_recipient(mail: [u8], around: [Multipart], report: Part) -> Bool {
   wrappers = around[..around.size - 1]
   around.any(multipart => has_one_after_closing(mail, multipart, report))
-    or wrappers.any(wrapper => wrapper.parts[1..].any(part => has_own_recipient(mail, part)))
+    or wrappers.any(wrapper => wrapper.part.parts[1..].any(part => has_own_recipient(mail, part)))
 }
 
 // extra/mime doesn't see a closing boundary that has more on its line, as one does when a file with
 // no final newline is joined to another. So this looks for it on both sides of the report.
-fn has_one_after_closing(mail: [u8], multipart: Part, report: Part) -> Bool {
-  boundary = multipart.headers.param_lossy("content-type", "boundary")
-    else panic("a multipart with no boundary is refused as tangled")
-  [mail[multipart.start..report.start], mail[report.start..multipart.end]].any(text => {
-    text.split_bytes("\n--{boundary}--")[1..].any(epilogue => names_recipient(epilogue))
+fn has_one_after_closing(mail: [u8], multipart: Multipart, report: Part) -> Bool {
+  Multipart { part, boundary } = multipart
+  [mail[part.start..report.start], mail[report.start..part.end]].any(text => {
+    text.split_bytes("\n--{boundary.declared}--")[1..].any(epilogue => names_recipient(epilogue))
   })
 }
 

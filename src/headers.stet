@@ -3,7 +3,7 @@ import extra/mime { Part }
 
 const indents = ascii_set(" \t")
 
-pub fn is_indented(line: [u8]) -> Bool { indents.has(line[0]) }
+pub fn is_indented(line: [u8]) -> Bool { line.first() is some(c) and indents.has(c) }
 
 // A name in a mail's header may have any visible character (RFC 5322, section 2.2).
 pub fn field_name(line: [u8]) -> [u8]? {

@@ -4,6 +4,7 @@
 // part, after a note for people to read, or as the first if there's no note. Whatever comes later
 // may be the returned message, however it's labeled.
 import extra/mime { Part }
+import ./boundaries { Boundary }
 
 // A `wrapper` is what a gateway puts around a bounce to add a footer or a signature. Some servers
 // use one in place of multipart/report too.
@@ -128,10 +129,17 @@ pub fn is_wrapped(message: Part, report: Part) -> Bool {
   first.start < report.start < first.end
 }
 
+pub data Multipart { part: read Part, boundary: Boundary }
+
 // The message's wrappers, from the outermost in, and then the bounce whose part its report is.
-pub fn multiparts_around(message: Part, report: Part) -> List<read Part> {
-  var around: List<read Part> = [message]
-  if is_wrapped(message, report) { around.append(multiparts_around(message.parts[0], report)) }
+// Returns none if the boundary of any of them can't be read.
+pub fn multiparts_around(message: Part, report: Part) -> List<Multipart>? {
+  boundary = try boundaries.declared_in(message.headers)
+  var around: List<Multipart> = [Multipart { part: message, boundary }]
+  if is_wrapped(message, report) {
+    around.append(try multiparts_around(message.parts[0], report))
+  }
+
   around
 }
 

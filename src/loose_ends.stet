@@ -2,6 +2,7 @@
 //
 // This goes by lines and not by parts, since a piece may begin or end anywhere in a message.
 import extra/mime { Headers }
+import ./boundaries
 import ./from_lines
 import ./layout
 
@@ -98,7 +99,7 @@ fn Scan.begin_message(edit self, header: Headers) {
   @label = header.content_type()
   @has_been_open = not @open_boundaries.is_empty()
   if @label.starts_with("multipart/") {
-    @needs_part = if @label == "multipart/report" { none } else { boundary_in(header) }
+    @needs_part = if @label == "multipart/report" { none } else { name_declared_in(header) }
   }
 }
 
@@ -115,7 +116,7 @@ fn Scan.add_section(edit self, text: [u8]) {
 }
 
 fn Scan.add_declaration(edit self, header: Headers) {
-  boundary = boundary_in(header) else return
+  boundary = name_declared_in(header) else return
   @depths.get_or_insert(boundary, []).push(@open_boundaries.size)
   if @has_parts() and header.content_type() == "multipart/report" { @open(boundary) }
 }
@@ -148,9 +149,10 @@ fn Scan.open(edit self, boundary: [u8]) {
   @has_been_open = true
 }
 
-fn boundary_in(header: Headers) -> List<u8>? {
-  boundary = try header.param_lossy("content-type", "boundary")
-  copy boundary.trim_end().bytes
+// The boundary in the form that a boundary line's name has.
+fn name_declared_in(header: Headers) -> List<u8>? {
+  boundary = try boundaries.declared_in(header)
+  copy boundary.trimmed().bytes
 }
 
 // What a line may be if it has `name` after its "--". A boundary may itself end in "--".

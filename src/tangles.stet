@@ -1,24 +1,21 @@
 // Notices a message that was pasted into a bounce with nothing to set it apart, so that its report
 // would pass for the bounce's own.
 import extra/mime { Part }
+import ./boundaries { Boundary }
 import ./from_lines
 import ./headers
-import ./layout
+import ./layout { Multipart }
 
 // Whether the report may only seem to be the message's own, because another message was pasted in
 // ahead of it and the two have run together. The second's header may have joined the first's, it
 // may pass for a wrapped bounce, or it may use the same boundary, so that its parts are read as the
 // first's.
-pub fn is_tangled(message: Part, report: Part) -> Bool {
-  if may_be_two_headers(message) or begins_with_pasted_bounce(message, report) { return true }
-
-  boundary = message.headers.param_lossy("content-type", "boundary") else return true
-  ahead = message.body[..report.start - message.body_start]
-  if [ahead, as_quoted_printable(ahead)[..]].any(text => declares_boundary(text, boundary)) {
-    return true
-  }
-
-  layout.is_wrapped(message, report) and is_tangled(message.parts[0], report)
+pub fn is_tangled(around: [Multipart], report: Part) -> Bool {
+  around.any(multipart => {
+    may_be_two_headers(multipart.part)
+      or begins_with_pasted_bounce(multipart.part, report)
+      or shares_boundary(multipart, report)
+  })
 }
 
 // Two headers that have run together have two From fields, or have the prose between them.
@@ -51,6 +48,11 @@ pub fn has_prose_ahead_of_type(mail: [u8]) -> Bool {
   false
 }
 
+fn shares_boundary(multipart: Multipart, report: Part) -> Bool {
+  ahead = multipart.part.body[..report.start - multipart.part.body_start]
+  [ahead, as_quoted_printable(ahead)[..]].any(text => declares_boundary(text, multipart.boundary))
+}
+
 // What the text says if it's in quoted-printable, as a pasted message may be.
 fn as_quoted_printable(text: [u8]) -> List<u8> {
   var decoder = mime.Decoder.new(:quoted_printable), decoded = List<u8>()
@@ -61,17 +63,15 @@ fn as_quoted_printable(text: [u8]) -> List<u8> {
 
 // Whether the text has this boundary in a Content-Type field, however that's spelled, or has it
 // after "boundary=" anywhere, since pasting may have damaged the field.
-fn declares_boundary(text: [u8], boundary: Str) -> Bool {
+fn declares_boundary(text: [u8], boundary: Boundary) -> Bool {
   lowered = text.lower_ascii()
   starts = lowered.find_all_bytes("content-type")
   for at, start in starts {
     header = mime.Headers.parse(text[start..starts.get(at + 1) else text.size])
-    if header.param_lossy("content-type", "boundary")?.trim_end() == boundary.trim_end() {
-      return true
-    }
+    if boundaries.declared_in(header)?.trimmed() == boundary.trimmed() { return true }
   }
 
-  wanted = boundary.lower_ascii()
+  wanted = boundary.declared.lower_ascii()
   var rest = lowered[..]
   while rest.cut_bytes("boundary") is (_, some(after)) {
     rest = after
