@@ -8,23 +8,36 @@ import ./report_texts
 import ./reports { Report }
 import ./tangles
 
-pub table Unreadable | message: Str {
-  no_report          | "the message has no delivery report of its own"
-  no_parts           | "the message's MIME boundary is missing, so its parts can't be found"
-  tangled            | "the report can't be told from one in the returned message, so it wasn't read"
-  enclosed           | "the report may be inside an earlier message in the mailbox, so it wasn't read"
-  forwarded          | "the report was forwarded, and may be an old one, so it wasn't read"
-  cut_header         | "another message begins inside the message's header, so neither was read"
-  bad_encoding       | "the report's transfer encoding is unknown or damaged"
+pub type Unreadable =
+  | no_report
+  | no_parts
+  | tangled
+  | enclosed(earlier: Text)
+  | forwarded
+  | cut_header
+  | bad_encoding
+
+pub fn Unreadable.message(self) -> Text {
+  match self {
+    :no_report => "the message has no delivery report of its own"
+    :no_parts => "the message's MIME boundary is missing, so its parts can't be found"
+    :tangled => "the report can't be told from one in the returned message, so it wasn't read"
+    :enclosed(earlier) => {
+      "the report may be inside an earlier message in the mailbox, so it wasn't read (see {earlier})"
+    }
+    :forwarded => "the report was forwarded, and may be an old one, so it wasn't read"
+    :cut_header => "another message begins inside the message's header, so neither was read"
+    :bad_encoding => "the report's transfer encoding is unknown or damaged"
+  }
 }
 
 spec fn is_reading_of(report: Report, parsed: Report) -> Bool {
   report.recipients == parsed.recipients and parsed.problems.is_prefix_of(report.problems)
 }
 
-// `is_enclosed` means that the mail was split off from inside another message in a mailbox.
-pub fn read(mail: [u8], is_enclosed: Bool = false) -> Report {
-  claim if is_enclosed { fails }
+// `enclosed_in` names an earlier message in a mailbox, if the mail was split off from inside one.
+pub fn read(mail: [u8], enclosed_in: Str? = none) -> Report {
+  claim if enclosed_in is not none { fails }
 
   // The records come from the bounce's own report and nowhere else, and no problem is dropped.
   spec whole = mime.parse(mail, mime.Limits {}).0
@@ -60,7 +73,7 @@ pub fn read(mail: [u8], is_enclosed: Bool = false) -> Report {
   var report = reports.parse(text, layout.is_cut_short(message, part))
 
   // This comes last, so that other mail gets its usual complaint.
-  if is_enclosed { fail Unreadable.enclosed }
+  if enclosed_in is some(earlier) { fail Unreadable.enclosed(earlier) }
 
   report.problems.append(unread_in(mail, around, part))
   report

@@ -48,7 +48,7 @@ test "a mailbox is split as a plain model splits it" (lines: List<Line>) {
 fn reading(file: Str) -> (List<Text>, Bool) {
   var addresses = List<Text>(), is_told = false
   for message in messages_in("box", file) {
-    found = bounces.read(message.mail, message.enclosed_in is not none) catch _ {
+    found = bounces.read(message.mail, message.enclosed_in) catch _ {
       is_told = true
       continue
     }

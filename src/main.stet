@@ -45,32 +45,32 @@ fn complain(exit: Exit, message: Str) -> u8 {
   io.report(exit.code, "dsn: {system.unquoted_line(message)}")
 }
 
-// Passes each message to `handle`, which returns the exit code that it earns. This returns the
-// highest code, and fails only if `handle` does.
-fn each_bounce<E>(files: [cli.FileOrDash], handle: fn(Message) -> u8 fails E) -> u8 {
-  if files.is_empty() { return each_bounce_at("-", none, handle) }
+// Each of these four functions complains of what it can't read, and passes every other bounce to
+// `handle`, which returns the exit code that it earns. They return the highest code, and fail only
+// if `handle` does.
+fn read_arguments<E>(files: [cli.FileOrDash], handle: fn(Message, Report) -> u8 fails E) -> u8 {
+  if files.is_empty() { return read_file_or_folder("-", none, handle) }
 
   var code = Exit.read_in_full.code
   for file in files {
-    code = max(code, each_bounce_at(file.text(), file.path(), handle))
+    code = max(code, read_file_or_folder(file.text(), file.path(), handle))
   }
 
   code
 }
 
-fn each_bounce_at<E>(name: Str, path: Path?, handle: fn(Message) -> u8 fails E) -> u8 {
+// With no path, this reads standard input.
+fn read_file_or_folder<E>(name: Str, path: Path?, handle: fn(Message, Report) -> u8 fails E) -> u8 {
   mail = io.reader_or_stdin(path).read_all() catch e {
-    if e.reason == :is_folder and path is some(folder) {
-      return each_bounce_in(name, folder, handle)
-    }
+    if e.reason == :is_folder and path is some(folder) { return read_folder(name, folder, handle) }
 
     return complain(:bad_file, e.unquoted())
   }
 
-  each_message(name, mail, handle)
+  read_messages(name, mail, handle)
 }
 
-fn each_bounce_in<E>(name: Str, path: Path, handle: fn(Message) -> u8 fails E) -> u8 {
+fn read_folder<E>(name: Str, path: Path, handle: fn(Message, Report) -> u8 fails E) -> u8 {
   folder = io.Folder.open_to_read(path) catch e { return complain(:bad_file, e.unquoted()) }
   listing = folders.list(folder)
 
@@ -82,27 +82,32 @@ fn each_bounce_in<E>(name: Str, path: Path, handle: fn(Message) -> u8 fails E) -
       continue
     }
 
-    code = max(code, each_message("{name.trim_suffix("/")}/{file}", mail, handle))
+    code = max(code, read_messages("{name.trim_suffix("/")}/{file}", mail, handle))
   }
 
   code
 }
 
-fn each_message<E>(name: Str, file: [u8], handle: fn(Message) -> u8 fails E) -> u8 {
+fn read_messages<E>(name: Str, file: [u8], handle: fn(Message, Report) -> u8 fails E) -> u8 {
   var code = Exit.read_in_full.code
-  for message in mailboxes.messages_in(name, file) { code = max(code, handle(message)) }
+  for message in mailboxes.messages_in(name, file) {
+    report = bounces.read(message.mail, message.enclosed_in) catch e {
+      code = max(code, complain(:bad_bounce, "{message.name}: {e.message()}"))
+      continue
+    }
+
+    code = max(code, handle(message, report))
+  }
+
   code
 }
 
 // Prints one bounce's records, and returns its exit code. It fails only if output is lost.
-fn print_bounce(message: Message) -> u8 {
-  Message { name, mail, enclosed_in } = message
-  report = bounces.read(mail, enclosed_in is not none) catch e { return refuse(message, e) }
-
+fn print_bounce(message: Message, report: Report) -> u8 {
   io.with_stdout(
     add => for recipient in report.recipients {
       add(json.encode(Record {
-        file: name,
+        file: message.name,
         recipient: format.Flat(recipient),
         report: report.summary,
       }))
@@ -111,13 +116,7 @@ fn print_bounce(message: Message) -> u8 {
     }
   )
 
-  print_problems(name, report)
-}
-
-fn refuse(message: Message, reason: bounces.Unreadable) -> u8 {
-  var text = "{message.name}: {reason.message}"
-  if reason == :enclosed and message.enclosed_in is some(earlier) { text.add(" (see {earlier})") }
-  complain(:bad_bounce, text)
+  print_problems(message.name, report)
 }
 
 fn print_problems(name: Str, report: Report) -> u8 {
@@ -127,12 +126,10 @@ fn print_problems(name: Str, report: Report) -> u8 {
 }
 
 // Adds one bounce's records to `events`, and returns its exit code.
-fn collect_bounce(message: Message, edit events: List<Event>) -> u8 {
-  Message { name, mail, enclosed_in } = message
-  report = bounces.read(mail, enclosed_in is not none) catch e { return refuse(message, e) }
-
+fn collect_bounce(message: Message, report: Report, edit events: List<Event>) -> u8 {
+  name = message.name
   code = print_problems(name, report)
-  sent_at = dates.sent_at(mail) catch e {
+  sent_at = dates.sent_at(message.mail) catch e {
     return complain(:bad_bounce, "{name}: {e.message}, so its records were left out")
   }
 
@@ -143,14 +140,17 @@ fn collect_bounce(message: Message, edit events: List<Event>) -> u8 {
 // Returns the exit code. It fails only if output is lost.
 fn print_tally(options: Options) -> u8 {
   var events = List<Event>()
-  code = each_bounce(options.files, message => collect_bounce(message, edit events))
+  code = read_arguments(options.files, (message, report) => {
+    collect_bounce(message, report, edit events)
+  })
+
   standings = tally.standings(events, options.drop_after else tally.usual_drop_after, options.since)
   io.with_stdout(add => for standing in standings { add("{json.encode(standing)}\n") })
   code
 }
 
 fn run(options: Options) -> u8 {
-  if options.tally { print_tally(options) } else { each_bounce(options.files, print_bounce) }
+  if options.tally { print_tally(options) } else { read_arguments(options.files, print_bounce) }
 }
 
 fn main() -> u8 {
