@@ -21,7 +21,7 @@ pub const recipient_names: List<Text> = [
 ]
 
 // Whether RFC 3464 defines this field.
-pub fn is_standard(field: Field) -> Bool {
+pub fn is_in_rfc_3464(field: Field) -> Bool {
   recipient_names.has(field.name) or summary_names.has(field.name)
 }
 
@@ -67,7 +67,7 @@ fn continues_explanation(block: [Field], next: Field) -> Bool {
 fn ends_explanation(field: Field) -> Bool {
   claim result == syntax.is_known_name(field.name)
 
-  is_standard(field) or field.name == "localized-diagnostic" or field.name.starts_with("x-")
+  is_in_rfc_3464(field) or field.name == "localized-diagnostic" or field.name.starts_with("x-")
 }
 
 // Adds a further line of the value. The fold and its indentation become one space.

@@ -75,7 +75,8 @@ pub spec fn is_one_recipient(fields: [Field]) -> Bool {
   not repeats_address(fields) and not has_action_for_each(fields)
 }
 
-pub spec fn is_unclear(fields: [Field]) -> Bool {
+// Whether the fields may be several people's, and there's no telling whose each one is.
+pub spec fn is_inseparable(fields: [Field]) -> Bool {
   not is_one_recipient(fields) and not (repeats_address(fields) and is_separable(fields))
 }
 
@@ -95,7 +96,7 @@ pub spec fn groups_in(block: [Field]) -> List<List<Field>> {
   fields = block.filter(field => is_about_recipient(field))
   if fields.size == 0 { return [] }
   if is_one_recipient(fields) { return [fields] }
-  if not is_unclear(fields) { return sections(fields) }
+  if not is_inseparable(fields) { return sections(fields) }
 
   has_final = times(fields, "final-recipient") > 0
   each_alone(fields, if has_final { "final-recipient" } else { "original-recipient" })
@@ -157,7 +158,7 @@ pub spec fn is_readable(block: [Field]) -> Bool {
   fields = block.filter(field => is_about_recipient(field))
   (every field in block { field.name != "" and not recipients.hides_recipient(field) })
     and (every group in groups_in(block) { has_address(group) })
-    and not (is_unclear(fields) and has_both_addresses(fields))
+    and not (is_inseparable(fields) and has_both_addresses(fields))
 }
 
 // Whether the record has this field's address, in the place for its kind.

@@ -8,9 +8,9 @@ import ./boundaries { Boundary }
 
 // A `wrapper` is what a gateway puts around a bounce to add a footer or a signature. Some servers
 // use one in place of multipart/report too.
-type Kind = report | returned_message | bounce | wrapper | other
+type Role = report | returned_message | bounce | wrapper | other
 
-table kind_of_type(content_type: Str) -> Kind {
+table role_of_type(content_type: Str) -> Role {
   "message/delivery-status" or "message/global-delivery-status" => :report
   "message/rfc822" or "message/global"    => :returned_message
   "text/rfc822-headers" or "message/global-headers" => :returned_message
@@ -19,18 +19,18 @@ table kind_of_type(content_type: Str) -> Kind {
   else                                    => :other
 }
 
-fn kind(part: Part) -> Kind { kind_of_type(part.headers.content_type()) }
+fn role(part: Part) -> Role { role_of_type(part.headers.content_type()) }
 
 pub fn is_returned_type(content_type: Str) -> Bool {
-  kind_of_type(content_type) == :returned_message
+  role_of_type(content_type) == :returned_message
 }
 
 // Whether the part is a report that isn't itself a returned message.
-pub fn is_report(part: Part) -> Bool { kind(part) == :report and not is_returned(part) }
+pub fn is_report(part: Part) -> Bool { role(part) == :report and not is_returned(part) }
 
 // A part with a mail's own fields is a message that was pasted in with no label around it.
 pub fn is_returned(part: Part) -> Bool {
-  kind(part) == :returned_message
+  role(part) == :returned_message
     or part.headers.get("from") is not none
     or part.headers.get("received") is not none
 }
@@ -88,7 +88,7 @@ spec fn has_clear_report(message: Part) -> Bool {
 }
 
 // Whether these are a note and then a report, as RFC 6522 lays them out.
-spec fn is_standard(message: Part) -> Bool {
+spec fn is_note_then_report(message: Part) -> Bool {
   message.headers.content_type() == "multipart/report"
     and message.parts.size >= 2
     and not is_labeled_report(message.parts[0])
@@ -103,14 +103,16 @@ pub fn own_report(message: Part) -> read Part? {
   }
 
   claim (result is not none) == has_clear_report(message)
-  claim if is_standard(message) { result is some(found) and identical(found, message.parts[1]) }
+  claim if is_note_then_report(message) {
+    result is some(found) and identical(found, message.parts[1])
+  }
 
-  if kind(message) is not :bounce | :wrapper { return none }
+  if role(message) is not :bounce | :wrapper { return none }
 
   first = try message.parts.get(0)
   if is_returned(first) { return none }
-  if kind(first) == :report { return first }
-  if kind(message) == :wrapper and own_report(first) is some(wrapped) { return wrapped }
+  if role(first) == :report { return first }
+  if role(message) == :wrapper and own_report(first) is some(wrapped) { return wrapped }
 
   second = try message.parts.get(1)
   if is_report(second) { second } else { none }
@@ -119,7 +121,7 @@ pub fn own_report(message: Part) -> read Part? {
 // Counts the reports anywhere in the message, except in a returned message.
 pub fn report_count(message: Part) -> Int {
   message.parts.sum(part => {
-    if is_returned(part) { 0 } else if kind(part) == :report { 1 } else { report_count(part) }
+    if is_returned(part) { 0 } else if role(part) == :report { 1 } else { report_count(part) }
   })
 }
 

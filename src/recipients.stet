@@ -98,6 +98,8 @@ pub fn from_fields(block: [Field]) -> Recipient? {
   claim (result is not none) == has_address(block)
   claim if result is some(recipient) { is_record_of(recipient, block) }
 
+  // These two follow from is_record_of as it's written today. They stay because they state the harm
+  // by themselves, so delayed mail couldn't become failed if that and the code were changed alike.
   claim if result is some(recipient) and recipient.outcome == :failed {
     says_only(block, "failed") and not mentions_delay(block)
   }
@@ -114,7 +116,7 @@ pub fn from_fields(block: [Field]) -> Recipient? {
   diagnostic = value_of(block, "diagnostic-code").map(value => fields.typed(value))
 
   var warnings = List<Warning>()
-  if is_unclear(final) or is_unclear(original) { warnings.push(:unclear_address) }
+  if is_unclear_address(final) or is_unclear_address(original) { warnings.push(:unclear_address) }
   if final is none { warnings.push(:no_final_recipient) }
   if outcome == :unknown { warnings.push(:unclear_action) }
   if status is none { warnings.push(:unclear_status) }
@@ -149,7 +151,7 @@ fn address_in(block: [Field], name: Str) -> Typed? { parse_address(try value_of(
 // Other types of address, such as X.400's, have their own syntax and are left as they're written.
 fn is_internet(address: Typed) -> Bool { (address.type_name else "rfc822") is "rfc822" | "utf-8" }
 
-fn is_unclear(given: Typed?) -> Bool {
+fn is_unclear_address(given: Typed?) -> Bool {
   given is some(address) and is_internet(address) and not is_plain(address.text)
 }
 

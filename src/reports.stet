@@ -102,7 +102,7 @@ fn begins_other_part(line: Str) -> Bool {
 // Whether this line begins one of RFC 3464's fields.
 pub fn begins_report_field(line: Str) -> Bool {
   field = fields.field_on(line) else return false
-  fields.is_standard(field)
+  fields.is_in_rfc_3464(field)
 }
 
 fn Report.note_early_end(edit self, problem: Problem) {

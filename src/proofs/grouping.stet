@@ -35,7 +35,7 @@ proof fn failure_is_in_block(block: [Field], group: List<Field>, record: Recipie
     filter_keeps_delays(block, record)
   } else {
     prove any field in group { field.name == "action" }
-    prove not is_unclear(fields)
+    prove not is_inseparable(fields)
     prove repeats_address(block) and sections(fields).has(group)
   }
 }
@@ -78,7 +78,7 @@ proof fn address_is_in_group(block: [Field], field: Field) {
   if is_one_recipient(fields) {
     // A lone recipient's group is all of their fields.
     prove groups_in(block)[0] == fields
-  } else if is_unclear(fields) {
+  } else if is_inseparable(fields) {
     prove groups_in(block).has([field])
   } else if sections(fields).first_where(section => section.has(field)) is some(section) {
     prove not repeats_field(section)
