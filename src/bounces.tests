@@ -1,7 +1,9 @@
 import codec
 import ./entries { Entry, records_of, text_of }
 import ./jumbles { Line, accounts_for, jumbled }
-import ./samples { bounce, mailbox_line, multipart, note, report, returned }
+import ./samples {
+  bounce, mailbox_line, multipart, note, report, report_type, returned, whole_bounce,
+}
 
 fn with_encoded_report(encoding: Str, body: Str) -> Text {
   header = "Content-Type: message/global-delivery-status\nContent-Transfer-Encoding: {encoding}\n"
@@ -31,7 +33,7 @@ test "a boundary isn't guessed" {
   expect read(mail) fails :no_parts
 }
 
-const nested = bounce("b", [note, report("outer"), returned(bounce("in", [note, report("inner")]))])
+const nested = whole_bounce(report("outer"), "b", bounce("in", [note, report("inner")]))
 
 test "a damaged boundary doesn't let the returned message into the report" {
   (damaged, is_stray) = each(("", false), ("--x\n", false), ("\u{0}-b\n", true), (" --b\n", true))
@@ -326,7 +328,7 @@ test "prose and quoted From lines aren't taken for another message, even in an u
 // Byte for byte, the unclosed one is also a bounce that was cut just after a ">", and the next one.
 test "a bounce behind a quoted From line is a problem only if the one around it is unclosed" {
   original = each(">", ">>") + mailbox_line + bounce("in", [note, report("inner")])
-  mail = mailbox_line + bounce("b", [note, report("outer"), returned(original)])
+  mail = mailbox_line + whole_bounce(report("outer"), "b", original)
   expect read(mail).problems.is_empty()
   expect read(mail.trim_suffix("--b--\n")) == Report { ..read(mail), problems: [:more_mail] }
 }
@@ -369,8 +371,6 @@ test "there's a problem exactly when a report that isn't in a returned message g
   problems: List<reports.Problem> = if is_one_unread { [:more_reports] } else { [] }
   expect found.problems == problems
 }
-
-const report_type = "Content-Type: message/delivery-status\n"
 
 // A bounce with this text straight after its report's Content-Type.
 fn with_report_text(text: Str, is_cut_short: Bool = false) -> Text {

@@ -1,5 +1,7 @@
 import ./mailboxes
-import ./samples { bounce, mailbox, mailbox_line, multipart, note, report, returned }
+import ./samples {
+  bounce, mailbox, mailbox_line, multipart, note, post, report, returned, whole_bounce,
+}
 
 // The numbers of the mailbox's messages that are inside an earlier one, with either line ending.
 fn enclosed_in(messages: [Text]) -> List<Int> {
@@ -12,55 +14,57 @@ fn enclosed_in(messages: [Text]) -> List<Int> {
   numbers
 }
 
-const post = "From: list@x.org\n\nNews.\n"
-
-fn returning(original: Str, boundary: Str = "b") -> Text {
-  bounce(boundary, [note, report("ann"), returned(original)])
-}
-
 fn unclosed(mail: Str) -> Text { mail.trim_suffix("--b--\n") }
 
 test "bounces in a row aren't enclosed, even if they're unclosed and share a boundary" {
-  whole = returning(post)
+  whole = whole_bounce()
   wrapped = multipart("mixed", "m", [multipart("report", "b", [note, report("bob")])])
-  first = each(whole, unclosed(whole), unclosed(returning("")), whole.cut_text("Action").0)
-  second = each(whole, unclosed(whole), wrapped, returning(whole), returning(post, "b--"), post)
+  first =
+    each(whole, unclosed(whole), unclosed(whole_bounce(original: "")), whole.cut_text("Action").0)
+  second = each(
+    whole,
+    unclosed(whole),
+    wrapped,
+    whole_bounce(original: whole),
+    whole_bounce(boundary: "b--"),
+    post,
+  )
   expect enclosed_in([first, second, whole]) == []
 }
 
 test "a returned message that begins with a From line is enclosed, even if nothing is closed" {
   label = each("message/rfc822", "message/global", "text/rfc822-headers", "Message/Global-Headers")
-  original = mailbox_line + unclosed(returning(post, each("b", "in")))
+  original = mailbox_line + unclosed(whole_bounce(boundary: each("b", "in")))
   outer = bounce("b", [note, returned(original, label)])
-  expect enclosed_in([each(outer, unclosed(outer), returned(original, label)), returning(post)])
+  expect enclosed_in([each(outer, unclosed(outer), returned(original, label)), whole_bounce()])
     == [2]
 }
 
 test "everything up to the bounce's next boundary is enclosed, and nothing after it" {
   boundary = each("b", "b--", "A b")
-  inner = returning(post, each(boundary, "in"))
+  inner = whole_bounce(boundary: each(boundary, "in"))
   original = "{post}\nFrom here on, it's a copy.\n\n{mailbox([inner, post, inner])}"
-  outer =
-    returning(original, boundary).replace("Content-Type:", each("Content-Type:", "CONTENT-TYPE :"))
-  expect enclosed_in([returning(post), outer, inner]) == [3, 4, 5, 6]
+  outer = whole_bounce(boundary: boundary, original: original)
+    .replace("Content-Type:", each("Content-Type:", "CONTENT-TYPE :"))
+  expect enclosed_in([whole_bounce(), outer, inner]) == [3, 4, 5, 6]
 }
 
 test "a boundary needn't be the closing one, and may be padded" {
-  pasted = "{note}\n{mailbox([returning(post, "in")])}"
+  pasted = "{note}\n{mailbox([whole_bounce(boundary: "in")])}"
   outer = unclosed(bounce("b", [pasted, report("ann")])).replace("--b\n", each("--b\n", "--b \t\n"))
-  expect enclosed_in([outer, returning(post)]) == [2]
+  expect enclosed_in([outer, whole_bounce()]) == [2]
 }
 
 test "a boundary belongs to the latest message that left it open, and is closed only once" {
-  outer = returning("{post}\n{mailbox([returning(post, "in")])}")
-  expect enclosed_in([unclosed(returning(post)), returning(post), outer]) == [4]
-  expect enclosed_in([outer, returning(post), "{post}--b--\n"]) == [2]
+  outer = whole_bounce(original: "{post}\n{mailbox([whole_bounce(boundary: "in")])}")
+  expect enclosed_in([unclosed(whole_bounce()), whole_bounce(), outer]) == [4]
+  expect enclosed_in([outer, whole_bounce(), "{post}--b--\n"]) == [2]
 }
 
 test "quoting one post in several bounces doesn't tie them together" {
   (header, some(body)) = multipart("mixed", "post", [note]).cut_text("\n\n") else panic("no body")
-  first = each(unclosed(returning("{header}\n")), "Subject: failure\n\n{header}\n")
-  expect enclosed_in([first, returning(post), returning("\n{body}")]) == []
+  first = each(unclosed(whole_bounce(original: "{header}\n")), "Subject: failure\n\n{header}\n")
+  expect enclosed_in([first, whole_bounce(), whole_bounce(original: "\n{body}")]) == []
 }
 
 // What a reply with no parts may say that it is, having copied that from a post.
@@ -92,11 +96,12 @@ test "plain replies get no bounce refused, whatever they copy or quote" (
   replies: List<(ReplyType, List<Quote>)>,
 ) {
   ending = each("", Quote.label.text)
+  original = "{post}--post\n--post--\n--copied\n--copied--\n-- \n----\n"
   var messages = List<Text>()
   for (copied, quotes) in replies {
     body = quotes.map(quote => quote.text).join("")
     messages.push("Subject: Away\n{copied.field}\nI'm away.\n{body}{ending}")
-    messages.push(returning("{post}--post\n--post--\n--copied\n--copied--\n-- \n----\n"))
+    messages.push(whole_bounce(original: original))
   }
 
   expect enclosed_in(messages) == []
@@ -111,20 +116,20 @@ test "only a multipart/report, or a multipart with a part, has a boundary that e
   encloses =
     boundary != "" and (label == "multipart/report" or (has_part and label != "text/plain"))
   expected: List<Int> = if encloses { [2, 3] } else { [] }
-  expect enclosed_in([first, returning(post), "{post}--{boundary}{each("", "--")}\n"]) == expected
+  expect enclosed_in([first, whole_bounce(), "{post}--{boundary}{each("", "--")}\n"]) == expected
 }
 
 test "a returned message's label counts in a part that a boundary shows to be real" {
-  original = returned(mailbox_line + returning(post, "in"))
+  original = returned(mailbox_line + whole_bounce(boundary: "in"))
   pasted = multipart("mixed", "post", [note, original])
-  expect enclosed_in(["Subject: failure\n\n{pasted}", returning(post)]) == [2]
+  expect enclosed_in(["Subject: failure\n\n{pasted}", whole_bounce()]) == [2]
 
   split = unclosed(bounce("b", ["{note}\nFrom now on, we won't retry.", original]))
-  expect enclosed_in([split, returning(post)]) == [2, 3]
+  expect enclosed_in([split, whole_bounce()]) == [2, 3]
 }
 
 test "a message that's inside several is said to be in the first of them" {
-  (first, second) = (unclosed(returning(post)), returning(post, "c").trim_suffix("--c--\n"))
+  (first, second) = (unclosed(whole_bounce()), whole_bounce(boundary: "c").trim_suffix("--c--\n"))
   file = mailbox([post, first, second, "{post}--b--\n", "{post}--c--\n", post])
   expect mailboxes.messages_in("box", file).map(message => message.enclosed_in else "")
     == ["", "", "box#2", "box#2", "box#3", ""]
@@ -132,17 +137,19 @@ test "a message that's inside several is said to be in the first of them" {
 
 test "a post that's returned in part isn't taken for an appended message" {
   start = multipart("mixed", "post", [note]).trim_suffix("--post--\n")
-  first =
-    each(returning("{post}{mailbox_line}{start}"), unclosed(returning(">{mailbox_line}{start}")))
-  expect enclosed_in([first, returning(post), "{post}--post--\n"]) == []
+  first = each(
+    whole_bounce(original: "{post}{mailbox_line}{start}"),
+    unclosed(whole_bounce(original: ">{mailbox_line}{start}")),
+  )
+  expect enclosed_in([first, whole_bounce(), "{post}--post--\n"]) == []
 }
 
 test "a From line that a reply quotes doesn't begin an appended message" {
   reply = "{post}{each(">", " >", "> > ")}{mailbox_line}Content-Type: message/rfc822\n"
-  expect enclosed_in([reply, returning(post)]) == []
+  expect enclosed_in([reply, whole_bounce()]) == []
 }
 
 test "a From line ahead of a bounce's first part doesn't hide its boundary" {
-  outer = multipart("mixed", "m", [note, returned("{post}\n{mailbox([returning(post)])}")])
+  outer = multipart("mixed", "m", [note, returned("{post}\n{mailbox([whole_bounce()])}")])
   expect enclosed_in([outer.replace_first("--m\n", "Sorry.\n{mailbox_line}--m\n"), post]) == [2]
 }

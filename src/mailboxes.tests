@@ -1,6 +1,6 @@
 import ./bounces
 import ./dates
-import ./samples { bounce, mailbox, mailbox_line, multipart, note, report, returned }
+import ./samples { bounce, mailbox, mailbox_line, multipart, note, report, returned, whole_bounce }
 
 fn contents(file: Str) -> List<(Text, Text)> {
   messages_in("box", file).map(message => (message.name, message.mail.utf8_lossy()))
@@ -60,14 +60,10 @@ fn reading(file: Str) -> (List<Text>, Bool) {
   (addresses, is_told)
 }
 
-fn bounce_for(address: Str, boundary: Str, original: Str = "From: list@x.org\n\nNews.\n") -> Text {
-  bounce(boundary, [note, report(address), returned(original)])
-}
-
 test "wherever a bounce is cut, it and the next are each read once or there's a problem" {
   gap = each("", "\n", "\n\n")
-  second = mailbox([bounce_for("bob", each("b", "c"))])
-  plain = bounce_for("ann", "b")
+  second = mailbox([whole_bounce(report("bob"), each("b", "c"))])
+  plain = whole_bounce(report("ann"), "b")
   first = each(plain, multipart("mixed", "m", [plain.cut('\n').1 else panic("no From"), note]))
   for size in 0..=first.size {
     (addresses, is_told) = reading(mailbox_line + first[..size] + gap + second)
@@ -106,8 +102,9 @@ test "wherever a bounce is cut, the next is read with its own Date or there's a 
 }
 
 test "wherever a bounce is cut, a returned one that begins with a From line isn't read" {
-  original = mailbox_line + bounce_for("inner", each("b", "in"))
-  outer = each(bounce_for("outer", "b", original), bounce("b", [note, returned(original)]))
+  original = mailbox_line + whole_bounce(report("inner"), each("b", "in"))
+  outer =
+    each(whole_bounce(report("outer"), "b", original), bounce("b", [note, returned(original)]))
   for size in 0..=outer.size { expect not reading(mailbox([outer[..size]])).0.has("inner") }
 }
 
@@ -125,7 +122,7 @@ type Boundary = a | b
 fn Layer.around(self, original: Str, address: Str) -> Text {
   var parts: List<Text> = if @has_report { [note, report(address)] } else { [note] }
   preface = if @has_preface { "Subject: Fwd\n\nFrom what I see, it failed.\n\n" } else { "" }
-  others: List<Text> = if @is_twice { [bounce_for("inner", @boundary.name)] } else { [] }
+  others: List<Text> = if @is_twice { [whole_bounce(report("inner"), @boundary.name)] } else { [] }
   label = if @is_labeled { "message/rfc822" } else { "text/plain" }
   parts.push(returned(preface + mailbox(others + [copy original]), label))
   bounce(@boundary.name, parts)
@@ -135,10 +132,14 @@ test "only the outermost reports are read, however unquoted mailboxes are nested
   outer: Layer,
   inner: List<Layer>,
 ) {
-  var original = bounce_for("inner", "a")
+  var original = whole_bounce(report("inner"), "a")
   for layer in inner { original = layer.around(original, "inner") }
 
-  file = mailbox([bounce_for("ann", "a"), outer.around(original, "outer"), bounce_for("bob", "a")])
+  file = mailbox([
+    whole_bounce(report("ann"), "a"),
+    outer.around(original, "outer"),
+    whole_bounce(report("bob"), "a"),
+  ])
   expected: List<Text> = if outer.has_report { ["ann", "outer", "bob"] } else { ["ann", "bob"] }
   expect reading(file.replace("\n", each("\n", "\r\n"))) == (expected, true)
 }
@@ -154,15 +155,15 @@ test "a returned bounce isn't read, whatever the one around it was appended to" 
     file.add(message.text[..size] + mailbox_line)
   }
 
-  around = outer.around(bounce_for("inner", "in"), "outer")
+  around = outer.around(whole_bounce(report("inner"), "in"), "outer")
   file.add(if is_mixed { around.replace_first("/report", "/mixed") } else { around })
-  file.add("\n" + mailbox([bounce_for("bob", "a")]))
+  file.add("\n" + mailbox([whole_bounce(report("bob"), "a")]))
   (addresses, is_told) = reading(file.replace("\n", each("\n", "\r\n")))
   expect is_told and not addresses.has("inner") and addresses.last() == "bob"
 }
 
 table Earlier | text: Str {
-  plain       | bounce_for("ann", "a")
+  plain       | whole_bounce(report("ann"), "a")
   wrapped     | multipart("mixed", "m", [multipart("report", "w", [note, report("ann")]), note])
   reply       | "Subject: Away\n\nI'm away.\n"
 }

@@ -1,14 +1,17 @@
 // These tests run the real main on a simulated machine.
 import tasks
 import server/scenarios { CommandResult, main_host, run_command, start_command, write_file }
-import ./samples { bounce, mailbox, mailbox_line, multipart, note, returned }
+import ./samples {
+  bounce, mailbox, mailbox_line, multipart, note, report_with, returned, whole_bounce,
+}
 
 const example: Str = embed "../examples/bounce.eml"
 
-fn with_tool(scene: fn()) {
-  no_report = bounce("b", [note, returned(example)])
-  scenarios.run(main, autostart: false, files: [("in", example), ("none", no_report)], scene)
+fn with_files(files: [(Str, Text)], scene: fn()) {
+  scenarios.run(main, autostart: false, files: files.map(file => (file.0, file.1.bytes)), scene)
 }
+
+fn examples_at(names: [Str]) -> List<(Str, Text)> { names.map(name => (name, copy example)) }
 
 fn example_output(file: Str) -> Text {
   summary = `"report":{"reporting_mta":"mx.example.net","dsn_gateway":null,`
@@ -27,7 +30,7 @@ fn example_output(file: Str) -> Text {
 }
 
 test "a bounce is read from a file or from standard input, with either line ending" with scenarios {
-  with_tool(() => {
+  with_files([("in", example)], () => {
     expect run_command("in") == CommandResult { stdout: example_output("in") }
     expect run_command("", input: example) == CommandResult { stdout: example_output("-") }
     expect run_command("-", input: example.replace("\n", "\r\n"))
@@ -37,7 +40,7 @@ test "a bounce is read from a file or from standard input, with either line endi
 
 test "a bad bounce or file is named, and the others are still read" with scenarios {
   no_report = "dsn: none: the message has no delivery report of its own\n"
-  with_tool(() => {
+  with_files([("in", example), ("none", bounce("b", [note, returned(example)]))], () => {
     expect run_command("none in")
       == CommandResult { exit_code: 1, stdout: example_output("in"), stderr: no_report }
     expect run_command("x none in") == CommandResult {
@@ -49,14 +52,14 @@ test "a bad bounce or file is named, and the others are still read" with scenari
 }
 
 test "a report's problems are printed" with scenarios {
-  with_tool(() => {
+  with_files([], () => {
     expect run_command("", input: bounce("b", ["Content-Type: message/delivery-status\n"]))
       == CommandResult { exit_code: 1, stderr: "dsn: -: the report names no recipient\n" }
   })
 }
 
 test "a reader that goes away ends the tool with 141" with scenarios {
-  with_tool(() => {
+  with_files([("in", example)], () => {
     process = start_command("in")
     process.close_output()
     expect process.wait_for_exit(1m) == 141
@@ -94,7 +97,7 @@ test "every file is read, whatever came before it, and the worst sets the exit c
   to_bob = "Final-Recipient: rfc822; bob"
   partial = example.replace(to_bob, "hm\n{to_bob}")
   inner = bounce("b", [note, returned(example)])
-  files: [(Str, [u8])] = [("good", example), ("partial", partial), ("inner", inner)]
+  files: [(Str, Text)] = [("good", example), ("partial", partial), ("inner", inner)]
   inputs = [each(Input.all), each(Input.all), each(Input.all)]
   var expected = CommandResult {}
   for input in inputs {
@@ -103,13 +106,13 @@ test "every file is read, whatever came before it, and the worst sets the exit c
     if input.complaint is some(text) { expected.stderr.add("dsn: {input.name}: {text}\n") }
   }
 
-  scenarios.run(main, autostart: false, files: files, () => {
+  with_files(files, () => {
     expect run_command(inputs.map(input => input.name).join(" ")) == expected
   })
 }
 
 test "each of a report's problems is printed" with scenarios {
-  with_tool(() => {
+  with_files([], () => {
     expect run_command("", input: bounce("b", ["Content-Type: message/delivery-status\n\nhm\n"]))
       == CommandResult {
         exit_code: 1,
@@ -119,31 +122,24 @@ test "each of a report's problems is printed" with scenarios {
   })
 }
 
-fn with_examples(names: [Str], scene: fn()) {
-  scenarios.run(main, autostart: false, () => {
-    for name in names { write_file(name, example) }
-    scene()
-  })
-}
-
 fn outputs(names: [Str]) -> Text { names.map(name => example_output(name)).join("") }
 
 test "a folder's files are read in byte order of path, without the dotted ones" with scenarios {
   shown: [Str] = ["box/Z", "box/a.eml", "box/a/1", "box/a/b/c", "box/a0", "box/é"]
-  with_examples(shown.reversed() + ["box/.index", "box/.Trash/d", "box/a/.b/c"], () => {
+  with_files(examples_at(shown.reversed() + ["box/.index", "box/.Trash/d", "box/a/.b/c"]), () => {
     expect run_command(each("box", "box/")) == CommandResult { stdout: outputs(shown) }
   })
 }
 
 test "arguments keep their order, and may be dotted" with scenarios {
-  with_examples(["box/.Trash/d", "box/a", "in"], () => {
+  with_files(examples_at(["box/.Trash/d", "box/a", "in"]), () => {
     expect run_command("in box/.Trash - box", input: example)
       == CommandResult { stdout: outputs(["in", "box/.Trash/d", "-", "box/a"]) }
   })
 }
 
 test "an empty folder is no problem, and doesn't stand for standard input" with scenarios {
-  with_examples(["box/cur/.keep"], () => {
+  with_files(examples_at(["box/cur/.keep"]), () => {
     expect run_command(each("box", "box/cur"), input: example) == CommandResult {}
   })
 }
@@ -151,7 +147,7 @@ test "an empty folder is no problem, and doesn't stand for standard input" with 
 test "what can't be read beneath a folder is named, and the rest is still read" with scenarios {
   denied = each("box/b", "box/c")
   names: [Str] = ["box/a", "box/b", "box/c/1", "box/d"]
-  with_examples(names + ["box/.Trash/1"], () => {
+  with_files(examples_at(names + ["box/.Trash/1"]), () => {
     write_file("box/e", "Not mail")
     main_host().edit_disk(disk => { disk.denied = [denied, "box/.Trash"] })
     expect run_command("box") == CommandResult {
@@ -163,18 +159,18 @@ test "what can't be read beneath a folder is named, and the rest is still read" 
   })
 }
 
-// A bounce with a block for each of these recipients. The message that it returns has a Date too.
-fn dated(
-  date: Str?,
-  blocks: [Text],
-  inner: Str = "Date: 2 Nov 2026 08:00 +0000\n\nNews.\n",
-) -> Text {
-  status = "Content-Type: message/delivery-status\n\n{blocks.join("\n")}"
-  boundary = "b{inner.size}"
-  (date.map(value => "Date: {value}\n") else "") + bounce(boundary, [note, status, returned(inner)])
+// A tally mustn't use this Date, nor take the "-- " for a boundary line.
+const signed_post = "From: list@x.org\nDate: 2 Nov 2026 08:00 +0000\n\nNews.\n-- \nThe list"
+
+// A bounce with a block for each of these recipients.
+fn dated(date: Str?, blocks: [Text], boundary: Str = "d", original: Str = signed_post) -> Text {
+  header = date.map(value => "Date: {value}\n") else ""
+  header + whole_bounce(report_with(blocks), boundary, original)
 }
 
-fn on_december(day: Int, blocks: [Text]) -> Text { dated("{day} Dec 2026 09:00:00 +0000", blocks) }
+fn on_december(day: Int, blocks: [Text], boundary: Str = "d", original: Str = signed_post) -> Text {
+  dated("{day} Dec 2026 09:00:00 +0000", blocks, boundary, original)
+}
 
 fn block(name: Str, action: Str, status: Str, said: Str = "") -> Text {
   explanation = if said.is_empty() { "" } else { "Diagnostic-Code: smtp; {said}\n" }
@@ -197,13 +193,6 @@ fn seen(file: Str, day: Int, status: Str? = "5.1.1", said: Str? = "550 No such u
 }
 
 fn quoted(text: Str?) -> Text { text.map(value => "\"{value}\"") else "null" }
-
-fn with_files(files: [(Str, Text)], scene: fn()) {
-  scenarios.run(main, autostart: false, () => {
-    for (name, text) in files { write_file(name, text) }
-    scene()
-  })
-}
 
 test "a tally has a line for each subscriber, and counts a copy once" with scenarios {
   four = [
@@ -277,10 +266,7 @@ test "a delivery cancels what came no later, and relaying cancels nothing" with 
 test "a bounce with no Date is left out of a tally, and so is a returned one" with scenarios {
   files: [(Str, Text)] = [
     ("a", dated(none, [dead("ann"), dead("bob")])),
-    (
-      "b",
-      dated("8 Dec 2026 09:00 +0000", [dead("ann")], on_december(1, [dead("ann"), dead("cy")])),
-    ),
+    ("b", on_december(8, [dead("ann")], "b", on_december(1, [dead("ann"), dead("cy")]))),
   ]
 
   with_files(files, () => {
@@ -505,7 +491,7 @@ fn inside(name: Str, earlier: Str) -> Text {
 
 test "a returned bounce with an unquoted From line is refused, and never tallied" with scenarios {
   original = mailbox([on_december(1, [dead("ann"), dead("cy")]), vacation])
-  outer = dated("8 Dec 2026 09:00 +0000", [dead("ann")], original)
+  outer = on_december(8, [dead("ann")], "b", original)
   stderr = inside("a#2", "a#1") + no_report_in(["a#3"])
   with_files([("a", mailbox([outer, on_december(9, [dead("di")])]))], () => {
     expect run_command("a") == CommandResult {
@@ -532,7 +518,7 @@ table Saved  | text: Str {
   delivery   | on_december(2, [block("ann", "delivered", "2.0.0")])
   undated    | dated(none, [dead("ann")])
   partial    | on_december(3, ["hm\n", cy_full])
-  nested     | dated("4 Dec 2026 09:00 +0000", [cy_full], ">{mailbox_line}{ann_dead}")
+  nested     | on_december(4, [cy_full], "b", ">{mailbox_line}{ann_dead}")
   unreported | bounce("b", [note, returned(ann_dead)])
   unclosed   | ann_dead.cut_text("News.").0 + "Ne\n"
   cut_short  | ann_dead.cut_text("Diagnostic-Code").0
@@ -557,29 +543,19 @@ test "a mailbox gives just what its messages do in files of their own" (
   })
 }
 
-const signed_post = "From: list@x.org\n\nNews.\n-- \nThe list"
-
-fn status_part(recipient: Str) -> Text { "Content-Type: message/delivery-status\n\n{recipient}" }
-
-// A hard failure on this day of December, with a boundary such as "ann1".
-fn failure_of(name: Str, day: Int, original: Str = signed_post) -> Text {
-  "Date: {day} Dec 2026 09:00 +0000\n"
-    + bounce("{name}{day}", [note, status_part(dead(name)), returned(original)])
-}
-
 fn no_report_in(names: [Str]) -> Text {
   names.map(name => "dsn: {name}: the message has no delivery report of its own\n").join("")
 }
 
 test "a reply that copies a post's Content-Type gets no bounce refused" with scenarios {
   messages = [
-    failure_of("ann", 1),
-    failure_of("ann", 2),
+    on_december(1, [dead("ann")], "ann1"),
+    on_december(2, [dead("ann")], "ann2"),
     "Subject: Away\nContent-Type: multipart/mixed; boundary=P\n\nI am away.\n-- \nEve\n",
     on_december(3, [block("ann", "delivered", "2.0.0")]),
     "Subject: Away\nContent-Type: text/plain; boundary=\"\"\n\nSo am I.\n",
-    failure_of("bob", 4),
-    failure_of("bob", 5),
+    on_december(4, [dead("bob")], "bob4"),
+    on_december(5, [dead("bob")], "bob5"),
     "From: postmaster@x.org\n\nWe could not deliver this:\n\n--P\n\nNews.\n--P--\n",
   ]
 
@@ -597,7 +573,7 @@ test "a reply that copies a post's Content-Type gets no bounce refused" with sce
 test "a reply that ends by quoting a returned message's label gets no bounce refused"
     with scenarios {
   reply = "{vacation}Your message had this header:\n\nSubject: News\nContent-Type: message/rfc822\n"
-  with_files([("a", mailbox([reply, failure_of("ann", 1)]))], () => {
+  with_files([("a", mailbox([reply, on_december(1, [dead("ann")], "ann1")]))], () => {
     expect run_command("a") == CommandResult {
       exit_code: 1,
       stdout: dead_record("a#2", "ann"),
@@ -608,10 +584,10 @@ test "a reply that ends by quoting a returned message's label gets no bounce ref
 
 test "the complaint about an enclosed report names the earlier message" with scenarios {
   messages = [
-    copy failure_of("ann", 1).trim_suffix("--ann1--\n"),
-    failure_of("bob", 2),
+    copy on_december(1, [dead("ann")], "ann1").trim_suffix("--ann1--\n"),
+    on_december(2, [dead("bob")], "bob2"),
     "From: postmaster@x.org\n\nThe bounce lacked this line:\n--ann1--\n",
-    failure_of("di", 3),
+    on_december(3, [dead("di")], "di3"),
   ]
 
   with_files([("a", mailbox(messages))], () => {
@@ -625,13 +601,13 @@ test "the complaint about an enclosed report names the earlier message" with sce
 
 test "a bounce that's forwarded inline doesn't count again" with scenarios {
   quoted = "{note}-------- Forwarded Message --------\nDate: 1 Dec 2026 09:00 +0000\n\nSorry."
-  forward = multipart("mixed", "F", [quoted, status_part(dead("ann"))])
-  mixed = multipart("mixed", "di5", [note, status_part(dead("di")), returned(signed_post)])
+  forward = multipart("mixed", "F", [quoted, report_with([dead("ann")])])
+  mixed = multipart("mixed", "di5", [note, report_with([dead("di")]), returned(signed_post)])
   files: [(Str, Text)] = [
-    ("box/a", failure_of("ann", 1)),
+    ("box/a", on_december(1, [dead("ann")], "ann1")),
     ("box/b", "Date: 2 Dec 2026 09:00 +0000\nSubject: Fwd: Undelivered\n{forward}"),
     ("box/c", "Date: 3 Dec 2026 09:00 +0000\nSubject: FW: Undelivered\n{forward}"),
-    ("box/d", "Subject: Fwd: News\n" + failure_of("bob", 4)),
+    ("box/d", "Subject: Fwd: News\n" + on_december(4, [dead("bob")], "bob4")),
     ("box/e", "Date: 5 Dec 2026 09:00 +0000\nSubject: Undelivered: Fwd: News\n{mixed}"),
   ]
 
@@ -649,11 +625,11 @@ test "a bounce that's forwarded inline doesn't count again" with scenarios {
 
 test "a bounce that's pasted in as the first part isn't read, but one with a footer is"
     with scenarios {
-  inner = multipart("report", "B", [note, status_part(dead("carol")), returned(signed_post)])
+  inner = multipart("report", "B", [note, report_with([dead("carol")]), returned(signed_post)])
   header = "Subject: Undelivered\nmail\nFrom: daemon@x.org\nTo: a@x.org,\nb@x.org\n"
   files: [(Str, Text)] = [
     ("wrapped", multipart("mixed", "A", [inner.replace("\"B\"\n", "\"B\"\n{header}")])),
-    ("second", multipart("mixed", "A", [inner, status_part(dead("ann"))])),
+    ("second", multipart("mixed", "A", [inner, report_with([dead("ann")])])),
     ("footer", multipart("mixed", "A", [inner.replace("carol", "di"), "\nScanned for viruses."])),
   ]
 
@@ -670,7 +646,10 @@ test "a bounce that's pasted in as the first part isn't read, but one with a foo
 
 test "a bounce doesn't get the Date of one that was cut short in its header" with scenarios {
   lost = "{mailbox_line}Date: 1 Dec 2026 09:00 +0000\nMessage-ID: <4F"
-  messages = [failure_of("ann", 5), "Subject: From the editor\n" + failure_of("ann", 5)]
+  messages = [
+    on_december(5, [dead("ann")], "ann5"),
+    "Subject: From the editor\n" + on_december(5, [dead("ann")], "ann5"),
+  ]
   with_files([("a", lost + mailbox(messages))], () => {
     expect run_command("--tally a") == CommandResult {
       exit_code: 1,
@@ -683,8 +662,9 @@ test "a bounce doesn't get the Date of one that was cut short in its header" wit
 const more_mail = "the file may hold more than one message, and only the first was read"
 
 test "a bounce isn't lost in silence after a cut in a quoted From line" with scenarios {
-  (start, _) = failure_of("ann", 1, "From: list@x.org\n\n>From the editor").cut_text("tor")
-  with_files([("a", mailbox_line + start + mailbox([failure_of("bob", 2)]))], () => {
+  first = on_december(1, [dead("ann")], "ann1", "From: list@x.org\n\n>From the editor")
+  second = on_december(2, [dead("bob")], "bob2")
+  with_files([("a", mailbox_line + first.cut_text("tor").0 + mailbox([second]))], () => {
     expect run_command("a") == CommandResult {
       exit_code: 1,
       stdout: dead_record("a", "ann"),
@@ -694,9 +674,13 @@ test "a bounce isn't lost in silence after a cut in a quoted From line" with sce
 }
 
 test "a bounce that's returned in an appended one isn't read" with scenarios {
-  appended =
-    failure_of("bob", 2, "From: list@x.org\n\nSee this:\n\n{mailbox_line}{failure_of("carol", 1)}")
-  messages = [failure_of("ann", 1) + mailbox_line + appended, failure_of("di", 3)]
+  inner = on_december(1, [dead("carol")], "carol1")
+  original = "From: list@x.org\n\nSee this:\n\n{mailbox_line}{inner}"
+  appended = on_december(2, [dead("bob")], "bob2", original)
+  messages = [
+    on_december(1, [dead("ann")], "ann1") + mailbox_line + appended,
+    on_december(3, [dead("di")], "di3"),
+  ]
   with_files([("a", mailbox(messages))], () => {
     expect run_command("a") == CommandResult {
       exit_code: 1,
@@ -707,7 +691,8 @@ test "a bounce that's returned in an appended one isn't read" with scenarios {
 }
 
 test "a bounce that's joined to a closing boundary isn't lost in silence" with scenarios {
-  with_files([("a", failure_of("ann", 1).trim_end() + failure_of("bob", 2))], () => {
+  first = on_december(1, [dead("ann")], "ann1")
+  with_files([("a", first.trim_end() + on_december(2, [dead("bob")], "bob2"))], () => {
     expect run_command("a") == CommandResult {
       exit_code: 1,
       stdout: dead_record("a", "ann"),
@@ -722,7 +707,7 @@ const example_box = embed "../examples/box/"
 test "the tally in README.md runs as shown" with scenarios {
   (_, some(rest)) = readme.cut_text("$ out/dsn ") else panic("README.md shows no command")
   (arguments, some(shown)) = rest.cut_text("```").0.cut('\n') else panic("it shows no output")
-  scenarios.run(main, autostart: false, () => {
+  with_files([], () => {
     for (name, mail) in example_box { write_file("examples/box/{name}", mail) }
     expect run_command(arguments) == CommandResult { stdout: shown }
   })

@@ -8,6 +8,11 @@ pub fn multipart(subtype: Str, boundary: Str, parts: [Text]) -> Text {
   text + "--{boundary}--\n"
 }
 
+pub const report_type = "Content-Type: message/delivery-status\n"
+
+// A message/delivery-status part, with a blank line between each two of these blocks of fields.
+pub fn report_with(blocks: [Text]) -> Text { "{report_type}\n{blocks.join("\n")}" }
+
 // A message/delivery-status part, for one recipient.
 pub fn report(address: Str, action: Str = "failed") -> Text {
   """
@@ -28,6 +33,17 @@ pub fn bounce(boundary: Str, parts: [Text]) -> Text {
 
 pub fn returned(message: Str, label: Str = "message/rfc822") -> Text {
   "Content-Type: {label}\n\n{message}"
+}
+
+pub const post = "From: list@x.org\n\nNews.\n"
+
+// A bounce with all three of its parts.
+pub fn whole_bounce(
+  status: Str = report("ann"),
+  boundary: Str = "b",
+  original: Str = post,
+) -> Text {
+  bounce(boundary, [note, status, returned(original)])
 }
 
 pub const mailbox_line = "From MAILER-DAEMON Wed Jan  6 09:00:00 2027\n"
