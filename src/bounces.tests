@@ -1,8 +1,10 @@
 import codec
 import ./entries { Entry, records_of, text_of }
 import ./jumbles { Line, accounts_for, jumbled }
+import ./readings { addresses_in, addresses_of }
 import ./samples {
-  bounce, mailbox_line, multipart, note, report, report_type, returned, whole_bounce,
+  bounce, either_ending, mailbox_line, multipart, note, report, report_type, returned, whole_bounce,
+  with_either_ending,
 }
 
 fn with_encoded_report(encoding: Str, body: Str) -> Text {
@@ -40,7 +42,7 @@ test "a damaged boundary doesn't let the returned message into the report" {
   found = read(
     nested.replace("--b\nContent-Type: message/rfc822", "{damaged}Content-Type: message/rfc822")
   )
-  expect found.recipients.map(recipient => recipient.address) == ["outer"]
+  expect addresses_of(found) == ["outer"]
   problems: List<reports.Problem> = if is_stray { [:stray_text, :runs_on] } else { [:runs_on] }
   expect found.problems == problems
 }
@@ -69,7 +71,7 @@ test "wherever a bounce is cut, inside any wrappers, its records are whole or th
     mail = multipart(each("mixed", "signed"), "m{depth}", [mail, note])
   }
 
-  found = read(mail.replace("\n", each("\n", "\r\n"))) catch _ { return }
+  found = read(with_either_ending(mail)) catch _ { return }
   expect found.recipients == records_of(listed) or not found.problems.is_empty()
   expect found.recipients.all(recipient => recipient.address.ends_with(".org"))
 }
@@ -78,11 +80,6 @@ test "a whole report has no problem inside wrappers, even if they're never close
   signed = multipart("signed", "s", [multipart("report", "b", [note, report("outer")])])
   mail = multipart("mixed", "m", [signed.trim_suffix(each("", "\n", "\n--s--\n"))])
   expect read(mail.trim_suffix(each("", "\n--m--\n"))).problems.is_empty()
-}
-
-fn addresses_in(mail: Str) -> List<Text> {
-  found = read(mail) catch _ { return [] }
-  found.recipients.map(recipient => recipient.address)
 }
 
 test "a pasted message that shares the boundary isn't read as the bounce" {
@@ -132,7 +129,7 @@ test "a bounce that can be read alone is refused when it's pasted into one with 
     bounce("A b", []).replace("--A b--\n", sent + body),
     multipart("mixed", "A b", [multipart("report", "in", [returned(sent + body)])]),
   )
-  expect read(mail.replace("\n", each("\n", "\r\n"))) fails :tangled
+  expect read(with_either_ending(mail)) fails :tangled
 }
 
 test "a pasted message whose header has joined the bounce's isn't read as the bounce" {
@@ -155,7 +152,7 @@ test "neither a mailbox's From line nor a stray line after the Content-Type gets
   own = bounce("b", [note, report("bob@x.org")])
     .replace("\"b\"\n", "\"b\"\nSubject: failure\nnotice\n")
   found = read(mailbox_line + own)
-  expect found.recipients.map(recipient => recipient.address) == ["bob@x.org"]
+  expect addresses_of(found) == ["bob@x.org"]
   expect found.problems.is_empty()
 }
 
@@ -174,7 +171,7 @@ test "a bounce that's pasted after a line of prose is never read, whatever field
   inner = multipart("report", "b", [note, report("inner")])
   sender = "From: MAILER-DAEMON@example.net\n"
   mail = lines + each(sender + inner, inner.replace("\"b\"\n", "\"b\"\n{sender}"))
-  expect addresses_in(mail.replace("\n", each("\n", "\r\n"))).is_empty()
+  expect addresses_in(with_either_ending(mail)).is_empty()
 }
 
 // What may come between a header's fields, and whether it's a field or a fold itself.
@@ -202,10 +199,7 @@ test "a bounce is refused exactly when its header has a stray line ahead of the 
     + ahead.map(line => line.text).join("")
     + "{each("Content-Type:", "CONTENT-TYPE :")} multipart/report; boundary=\"b\"\n"
     + behind.map(line => line.text).join("")
-  mail = "{header}Content-Language: en\n\n--b\n{report("ann")}\n--b--\n".replace(
-    "\n",
-    each("\n", "\r\n"),
-  )
+  mail = with_either_ending("{header}Content-Language: en\n\n--b\n{report("ann")}\n--b--\n")
   if ahead.any(line => line.is_stray) {
     expect read(mail) fails :tangled
   } else if mail.starts_with("From ") and behind.has(:mailbox) {
@@ -282,7 +276,7 @@ test "a report is read when no blank line follows its part's header" {
     report("outer").replace("status\n\n", "status\n").replace("net\n\n", each("net\n\n", "net\n"))
   found = read(bounce("b", [note, part]))
   expect found.summary.reporting_mta == "mx.example.net"
-  expect found.recipients.map(recipient => recipient.address) == ["outer"]
+  expect addresses_of(found) == ["outer"]
   expect found.problems.is_empty()
 }
 
@@ -294,7 +288,7 @@ test "only a file's first message is read, and that's a problem" {
   second = bounce("c", [note, report("second")])
   unclosed = nested.trim_suffix("--b--\n")
   found = read(each(nested + second, "{mailbox_line}{unclosed}\n{mailbox_line}{second}"))
-  expect found.recipients.map(recipient => recipient.address) == ["outer"]
+  expect addresses_of(found) == ["outer"]
   expect found.problems == [:more_mail]
 }
 
@@ -308,8 +302,8 @@ test "a mailbox's message with no empty line ahead of it is noticed" {
     "{unclosed}\n{mailbox_line}{second}",
     "{unclosed}\n<p>{mailbox_line}{second.upper_ascii()}",
   )
-  found = read((mailbox_line + joined).replace("\n", each("\n", "\r\n")))
-  expect found.recipients.map(recipient => recipient.address) == ["outer"]
+  found = read(with_either_ending(mailbox_line + joined))
+  expect addresses_of(found) == ["outer"]
   expect found.problems == [:more_mail]
 }
 
@@ -335,7 +329,7 @@ test "a bounce behind a quoted From line is a problem only if the one around it 
 
 test "a second report isn't read, and that's a problem" {
   found = read(bounce("b", [note, report("ann"), report("bob")]))
-  expect found.recipients.map(recipient => recipient.address) == ["ann"]
+  expect addresses_of(found) == ["ann"]
   expect found.problems == [:more_reports]
 }
 
@@ -365,7 +359,7 @@ test "there's a problem exactly when a report that isn't in a returned message g
   }
 
   found = read(mail)
-  expect found.recipients.map(recipient => recipient.address) == ["outer"]
+  expect addresses_of(found) == ["outer"]
 
   is_one_unread = (in_bounce + (in_wrapper else [])).any(sequel => sequel.has_report)
   problems: List<reports.Problem> = if is_one_unread { [:more_reports] } else { [] }
@@ -381,7 +375,7 @@ fn with_report_text(text: Str, is_cut_short: Bool = false) -> Text {
 test "an address is in one record or there's a problem, even if it's in the part's header" (
   lines: List<Line>,
 ) {
-  mail = with_report_text(jumbled(lines)).replace("\n", each("\n", "\r\n"))
+  mail = with_either_ending(with_report_text(jumbled(lines)))
   expect accounts_for(read(mail), lines)
 }
 
@@ -405,7 +399,7 @@ test "a recipient whose lines are all indented isn't lost in silence" {
   ann = " Final-Recipient: rfc822; ann\n Action: failed\n"
   bob = "\nFinal-Recipient: rfc822; bob\nAction: failed\nStatus: 5.1.1\n"
   found = read(with_report_text(each(ann + bob, "{bob} \n{ann}")))
-  expect found.recipients.map(recipient => recipient.address) == ["bob"]
+  expect addresses_of(found) == ["bob"]
   expect found.problems == [:hidden_recipient]
 }
 
@@ -454,7 +448,7 @@ test "generated recipients come through a whole bounce, in any encoding" (
     with_encoded_report("base64", codec.base64(text)),
     with_encoded_report("quoted-printable", text.replace("@", "=40=\n")),
   )
-  found = read(mail.replace("\n", each("\n", "\r\n")))
+  found = read(with_either_ending(mail))
   expect found.recipients == records_of(listed)
   expect found.problems.is_empty()
 }
@@ -485,7 +479,7 @@ test "a shared boundary is noticed however the pasted message declares it" {
     + each("", "; a=b", " (c)", "(c)", "\t")
   pasted = "From: eve@x.org\nContent-Type: multipart/report; {declared}\n"
   mail = bounce("Ab", [returned(pasted, "text/plain"), report("inner")])
-  expect read(mail.replace("\n", each("\n", "\r\n"))) fails :tangled
+  expect read(with_either_ending(mail)) fails :tangled
 }
 
 test "a second message is noticed with either line ending, and in any case" {
@@ -493,7 +487,7 @@ test "a second message is noticed with either line ending, and in any case" {
     "{mailbox_line}{nested.trim_suffix("--b--\n")}\n{mailbox_line}Subject: next\n",
     "{nested}CONTENT-TYPE: text/plain\n",
   )
-  expect read(mail.replace("\n", each("\n", "\r\n"))).problems == [:more_mail]
+  expect read(with_either_ending(mail)).problems == [:more_mail]
 }
 
 table Subject | field: Str                          | is_forward: Bool {
@@ -519,7 +513,7 @@ test "a report is read unless its message is a forward, whatever the Subjects in
   mail = header + multipart(subtype, "m", if is_wrapped { wrapped[..] } else { parts[..] })
 
   expected: List<Text> = if subject.is_forward and subtype != "report" { [] } else { ["ann"] }
-  expect addresses_in((each("", mailbox_line) + mail).replace("\n", each("\n", "\r\n"))) == expected
+  expect addresses_in(with_either_ending(each("", mailbox_line) + mail)) == expected
 }
 
 test "a pasted bounce's From or Received is noticed anywhere in its header, however sloppy" (
@@ -533,7 +527,7 @@ test "a pasted bounce's From or Received is noticed anywhere in its header, howe
 
   inner = multipart("report", "b", [note, report("carol")])
     .replace("\"b\"\n", "\"b\"\nTo: list@x.org\n{before}{sign}{after}")
-  end = each("\n", "\r\n")
+  end = either_ending()
   var mail = multipart("mixed", "m", [inner, note])
   if each(false, true) { mail = multipart("signed", "s", [mail, note]) }
   expect addresses_in(mail.replace("\n", end)).has("carol") == sign.is_empty()
@@ -593,8 +587,8 @@ test "there's a problem exactly when a recipient follows a bounce's or a wrapper
     if depth == place { mail = mail.trim_end() + gap + epilogue.text }
   }
 
-  found = read(mail.replace("\n", each("\n", "\r\n")))
-  expect found.recipients.map(recipient => recipient.address) == ["ann"]
+  found = read(with_either_ending(mail))
+  expect addresses_of(found) == ["ann"]
 
   // A report runs on if the very boundary that should end it has more on its line.
   runs_on = parts == 2 and place == 0 and gap != "\n" and epilogue != :nothing
@@ -620,6 +614,6 @@ test "a recipient in a wrapper's later part is a problem unless it's in a return
     (multipart("mixed", "c", [note, returned(field, "text/rfc822-headers")]), true),
   )
   found = read(multipart("mixed", "m", [multipart("report", "b", [note, report("ann")]), later]))
-  expect found.recipients.map(recipient => recipient.address) == ["ann"]
+  expect addresses_of(found) == ["ann"]
   expect found.problems.is_empty() == is_returned
 }

@@ -1,5 +1,5 @@
 import time
-import ./samples { bounce, multipart, note, report, returned }
+import ./samples { bounce, multipart, note, report, returned, with_either_ending }
 
 fn utc(value: Str) -> Text { time.format(parse(value)) }
 
@@ -64,7 +64,7 @@ test "the first Date in the outermost header is the bounce's" {
     "DATE : Tue, 8 Dec\n\t2026 09:00:00\n +0000\n",
   )
 
-  mail = "{opening}{header}{with_inner_dates()}".replace("\n", each("\n", "\r\n"))
+  mail = with_either_ending("{opening}{header}{with_inner_dates()}")
   expect time.format(sent_at(mail)) == "2026-12-08T09:00:00.000Z"
 }
 

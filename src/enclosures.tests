@@ -1,11 +1,12 @@
 import ./mailboxes
 import ./samples {
   bounce, mailbox, mailbox_line, multipart, note, post, report, returned, whole_bounce,
+  with_either_ending,
 }
 
 // The numbers of the mailbox's messages that are inside an earlier one, with either line ending.
 fn enclosed_in(messages: [Text]) -> List<Int> {
-  file = mailbox(messages).replace("\n", each("\n", "\r\n"))
+  file = with_either_ending(mailbox(messages))
   var numbers = List<Int>()
   for at, message in mailboxes.messages_in("box", file) {
     if message.enclosed_in is not none { numbers.push(at + 1) }

@@ -1,13 +1,17 @@
 import ./bounces
 import ./dates
-import ./samples { bounce, mailbox, mailbox_line, multipart, note, report, returned, whole_bounce }
+import ./readings { addresses_of }
+import ./samples {
+  bounce, either_ending, mailbox, mailbox_line, multipart, note, report, returned, whole_bounce,
+  with_either_ending,
+}
 
 fn contents(file: Str) -> List<(Text, Text)> {
   messages_in("box", file).map(message => (message.name, message.mail.utf8_lossy()))
 }
 
 test "a message begins at a From line after an empty one, with either line ending" {
-  end = each("\n", "\r\n")
+  end = either_ending()
   expect contents("From a{end}1{end}{end}From b{end}{end}{end}From c{end}{end}")
     == [("box#1", "From a{end}1{end}"), ("box#2", "From b{end}{end}"), ("box#3", "From c{end}")]
 }
@@ -53,7 +57,7 @@ fn reading(file: Str) -> (List<Text>, Bool) {
       continue
     }
 
-    addresses.append(found.recipients.map(recipient => recipient.address))
+    addresses.append(addresses_of(found))
     if not found.problems.is_empty() { is_told = true }
   }
 
@@ -85,7 +89,7 @@ fn dated_bounce(day: Int, address: Str, boundary: Str, is_wrapped: Bool) -> Text
 }
 
 test "wherever a bounce is cut, the next is read with its own Date or there's a problem" {
-  end = each("\n", "\r\n")
+  end = either_ending()
   first = (mailbox_line + dated_bounce(1, "ann", "b", each(false, true))).replace("\n", end)
   next = dated_bounce(5, "bob", each("b", "c"), each(false, true))
   rest = (each("", "\n", "\n\n") + mailbox([next])).replace("\n", end)
@@ -141,7 +145,7 @@ test "only the outermost reports are read, however unquoted mailboxes are nested
     whole_bounce(report("bob"), "a"),
   ])
   expected: List<Text> = if outer.has_report { ["ann", "outer", "bob"] } else { ["ann", "bob"] }
-  expect reading(file.replace("\n", each("\n", "\r\n"))) == (expected, true)
+  expect reading(with_either_ending(file)) == (expected, true)
 }
 
 test "a returned bounce isn't read, whatever the one around it was appended to" (
@@ -158,7 +162,7 @@ test "a returned bounce isn't read, whatever the one around it was appended to" 
   around = outer.around(whole_bounce(report("inner"), "in"), "outer")
   file.add(if is_mixed { around.replace_first("/report", "/mixed") } else { around })
   file.add("\n" + mailbox([whole_bounce(report("bob"), "a")]))
-  (addresses, is_told) = reading(file.replace("\n", each("\n", "\r\n")))
+  (addresses, is_told) = reading(with_either_ending(file))
   expect is_told and not addresses.has("inner") and addresses.last() == "bob"
 }
 

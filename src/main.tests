@@ -3,6 +3,7 @@ import tasks
 import server/scenarios { CommandResult, main_host, run_command, start_command, write_file }
 import ./samples {
   bounce, mailbox, mailbox_line, multipart, note, report_with, returned, whole_bounce,
+  with_either_ending,
 }
 
 const example: Str = embed "../examples/bounce.eml"
@@ -409,7 +410,7 @@ test "a mailbox's bounces are numbered, in a file, in a folder or on standard in
     on_december(2, [cy_full]),
     dated(none, [dead("di")]),
   ]
-  input = mailbox(messages).trim_suffix(each("", "\n")).replace("\n", each("\n", "\r\n"))
+  input = with_either_ending(mailbox(messages).trim_suffix(each("", "\n")))
   with_files([("box/a", input)], () => {
     expect run_command(argument, input: input) == CommandResult {
       stdout: dead_record("{name}#1", "ann")

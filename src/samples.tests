@@ -52,3 +52,7 @@ pub const mailbox_line = "From MAILER-DAEMON Wed Jan  6 09:00:00 2027\n"
 pub fn mailbox(messages: [Text]) -> Text {
   messages.map(message => "{mailbox_line}{message}\n").join("")
 }
+
+// A test that calls either of these runs once with LF, and once with CR LF.
+pub fn either_ending() -> Str { each("\n", "\r\n") }
+pub fn with_either_ending(mail: Str) -> Text { mail.replace("\n", either_ending()) }
