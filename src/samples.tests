@@ -46,6 +46,14 @@ pub fn whole_bounce(
   bounce(boundary, [note, status, returned(original)])
 }
 
+// A bounce for "outer" that returns one for "inner".
+pub const nested = whole_bounce(report("outer"), "b", bounce("in", [note, report("inner")]))
+
+pub fn with_encoded_report(encoding: Str, body: Str) -> Text {
+  header = "Content-Type: message/global-delivery-status\nContent-Transfer-Encoding: {encoding}\n"
+  bounce("b", [note, "{header}\n{body}"])
+}
+
 pub const mailbox_line = "From MAILER-DAEMON Wed Jan  6 09:00:00 2027\n"
 
 // Nothing in the messages is quoted, as a careless server would leave it.
