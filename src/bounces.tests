@@ -1,7 +1,11 @@
+import server/scenarios { CommandResult, run_command }
 import ./entries { Entry, records_of, text_of }
+import ./main { with_files }
 import ./readings { addresses_in, addresses_of }
+import ./runs { dead, line, on_december, seen, signed_post }
 import ./samples {
-  bounce, mailbox_line, multipart, nested, note, report, report_type, returned, with_either_ending,
+  bounce, mailbox_line, multipart, nested, note, report, report_type, report_with, returned,
+  with_either_ending,
 }
 
 // ## Messages with no report, and with one
@@ -185,4 +189,28 @@ test "a forward's Subject is noticed between badly wrapped fields" {
   header = "To: a@x.org,\nb@x.org\nSubject: Fwd: Undelivered\nmail\n"
   mail = multipart("mixed", "m", [note, report("ann")]).replace("\"m\"\n", "\"m\"\n{header}")
   expect read(mail) fails :forwarded
+}
+
+test "a bounce that's forwarded inline doesn't count again" with scenarios {
+  quoted = "{note}-------- Forwarded Message --------\nDate: 1 Dec 2026 09:00 +0000\n\nSorry."
+  forward = multipart("mixed", "F", [quoted, report_with([dead("ann")])])
+  mixed = multipart("mixed", "di5", [note, report_with([dead("di")]), returned(signed_post)])
+  files: [(Str, Text)] = [
+    ("box/a", on_december(1, [dead("ann")], "ann1")),
+    ("box/b", "Date: 2 Dec 2026 09:00 +0000\nSubject: Fwd: Undelivered\n{forward}"),
+    ("box/c", "Date: 3 Dec 2026 09:00 +0000\nSubject: FW: Undelivered\n{forward}"),
+    ("box/d", "Subject: Fwd: News\n" + on_december(4, [dead("bob")], "bob4")),
+    ("box/e", "Date: 5 Dec 2026 09:00 +0000\nSubject: Undelivered: Fwd: News\n{mixed}"),
+  ]
+
+  complaint = "the report was forwarded, and may be an old one, so it wasn't read"
+  with_files(files, () => {
+    expect run_command("--tally box") == CommandResult {
+      exit_code: 1,
+      stdout: line("ann", "watch", [1, 0, 0, 0, 0], seen("box/a", 1))
+        + line("bob", "watch", [1, 0, 0, 0, 0], seen("box/d", 4))
+        + line("di", "watch", [1, 0, 0, 0, 0], seen("box/e", 5)),
+      stderr: "dsn: box/b: {complaint}\ndsn: box/c: {complaint}\n",
+    }
+  })
 }

@@ -1,4 +1,9 @@
+import server/scenarios { CommandResult, run_command }
 import ./mailboxes
+import ./main { with_files }
+import ./runs {
+  block, dead, dead_record, inside, line, more_mail, no_report_in, on_december, seen, vacation,
+}
 import ./samples {
   bounce, mailbox, mailbox_line, multipart, note, post, report, returned, whole_bounce,
   with_either_ending,
@@ -153,4 +158,95 @@ test "a From line that a reply quotes doesn't begin an appended message" {
 test "a From line ahead of a bounce's first part doesn't hide its boundary" {
   outer = multipart("mixed", "m", [note, returned("{post}\n{mailbox([whole_bounce()])}")])
   expect enclosed_in([outer.replace_first("--m\n", "Sorry.\n{mailbox_line}--m\n"), post]) == [2]
+}
+
+// ## Through the whole tool
+
+test "a returned bounce with an unquoted From line is refused, and never tallied" with scenarios {
+  original = mailbox([on_december(1, [dead("ann"), dead("cy")]), vacation])
+  outer = on_december(8, [dead("ann")], "b", original)
+  stderr = inside("a#2", "a#1") + no_report_in(["a#3"])
+  with_files([("a", mailbox([outer, on_december(9, [dead("di")])]))], () => {
+    expect run_command("a") == CommandResult {
+      exit_code: 1,
+      stdout: dead_record("a#1", "ann") + dead_record("a#4", "di"),
+      stderr,
+    }
+
+    expect run_command("--tally a") == CommandResult {
+      exit_code: 1,
+      stdout: line("ann", "watch", [1, 0, 0, 0, 0], seen("a#1", 8))
+        + line("di", "watch", [1, 0, 0, 0, 0], seen("a#4", 9)),
+      stderr,
+    }
+  })
+}
+
+test "a bounce that's returned in an appended one isn't read" with scenarios {
+  inner = on_december(1, [dead("carol")], "carol1")
+  original = "From: list@x.org\n\nSee this:\n\n{mailbox_line}{inner}"
+  appended = on_december(2, [dead("bob")], "bob2", original)
+  messages = [
+    on_december(1, [dead("ann")], "ann1") + mailbox_line + appended,
+    on_december(3, [dead("di")], "di3"),
+  ]
+  with_files([("a", mailbox(messages))], () => {
+    expect run_command("a") == CommandResult {
+      exit_code: 1,
+      stdout: dead_record("a#1", "ann") + dead_record("a#3", "di"),
+      stderr: "dsn: a#1: {more_mail}\n" + inside("a#2", "a#1"),
+    }
+  })
+}
+
+test "the complaint about an enclosed report names the earlier message" with scenarios {
+  messages = [
+    copy on_december(1, [dead("ann")], "ann1").trim_suffix("--ann1--\n"),
+    on_december(2, [dead("bob")], "bob2"),
+    "From: postmaster@x.org\n\nThe bounce lacked this line:\n--ann1--\n",
+    on_december(3, [dead("di")], "di3"),
+  ]
+
+  with_files([("a", mailbox(messages))], () => {
+    expect run_command("a") == CommandResult {
+      exit_code: 1,
+      stdout: dead_record("a#1", "ann") + dead_record("a#4", "di"),
+      stderr: inside("a#2", "a#1") + no_report_in(["a#3"]),
+    }
+  })
+}
+
+test "a reply that copies a post's Content-Type gets no bounce refused" with scenarios {
+  messages = [
+    on_december(1, [dead("ann")], "ann1"),
+    on_december(2, [dead("ann")], "ann2"),
+    "Subject: Away\nContent-Type: multipart/mixed; boundary=P\n\nI am away.\n-- \nEve\n",
+    on_december(3, [block("ann", "delivered", "2.0.0")]),
+    "Subject: Away\nContent-Type: text/plain; boundary=\"\"\n\nSo am I.\n",
+    on_december(4, [dead("bob")], "bob4"),
+    on_december(5, [dead("bob")], "bob5"),
+    "From: postmaster@x.org\n\nWe could not deliver this:\n\n--P\n\nNews.\n--P--\n",
+  ]
+
+  with_files([("a", mailbox(messages))], () => {
+    expect run_command("--tally a") == CommandResult {
+      exit_code: 1,
+      stdout: line("ann", "keep", [0, 0, 0, 0, 0], "null")
+        + line("bob", "drop", [2, 0, 0, 0, 0], seen("a#7", 5)),
+      stderr: "dsn: a#3: the message's MIME boundary is missing, so its parts can't be found\n"
+        + no_report_in(["a#5", "a#8"]),
+    }
+  })
+}
+
+test "a reply that ends by quoting a returned message's label gets no bounce refused"
+    with scenarios {
+  reply = "{vacation}Your message had this header:\n\nSubject: News\nContent-Type: message/rfc822\n"
+  with_files([("a", mailbox([reply, on_december(1, [dead("ann")], "ann1")]))], () => {
+    expect run_command("a") == CommandResult {
+      exit_code: 1,
+      stdout: dead_record("a#2", "ann"),
+      stderr: no_report_in(["a#1"]),
+    }
+  })
 }

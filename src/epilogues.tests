@@ -1,6 +1,9 @@
 import codec
+import server/scenarios { CommandResult, run_command }
 import ./bounces { read }
+import ./main { with_files }
 import ./readings { addresses_in, addresses_of }
+import ./runs { dead, dead_record, on_december }
 import ./samples {
   bounce, multipart, note, report, returned, with_either_ending, with_encoded_report,
 }
@@ -65,4 +68,15 @@ test "a recipient in a wrapper's later part is a problem unless it's in a return
   found = read(multipart("mixed", "m", [multipart("report", "b", [note, report("ann")]), later]))
   expect addresses_of(found) == ["ann"]
   expect found.problems.is_empty() == is_returned
+}
+
+test "a bounce that's joined to a closing boundary isn't lost in silence" with scenarios {
+  first = on_december(1, [dead("ann")], "ann1")
+  with_files([("a", first.trim_end() + on_december(2, [dead("bob")], "bob2"))], () => {
+    expect run_command("a") == CommandResult {
+      exit_code: 1,
+      stdout: dead_record("a", "ann"),
+      stderr: "dsn: a: a recipient comes after the bounce's closing boundary, and wasn't read\n",
+    }
+  })
 }

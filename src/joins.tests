@@ -1,8 +1,11 @@
+import server/scenarios { CommandResult, run_command }
 import ./bounces { read }
+import ./main { with_files }
 import ./readings { addresses_of }
 import ./reports { Report }
+import ./runs { cy_full, dead, dead_record, line, more_mail, on_december, seen }
 import ./samples {
-  bounce, mailbox_line, nested, note, report, returned, whole_bounce, with_either_ending,
+  bounce, mailbox, mailbox_line, nested, note, report, returned, whole_bounce, with_either_ending,
 }
 
 test "only a file's first message is read, and that's a problem" {
@@ -54,4 +57,44 @@ test "a bounce behind a quoted From line is a problem only if the one around it 
   mail = mailbox_line + whole_bounce(report("outer"), "b", original)
   expect read(mail).problems.is_empty()
   expect read(mail.trim_suffix("--b--\n")) == Report { ..read(mail), problems: [:more_mail] }
+}
+
+// ## Through the whole tool
+
+test "a file that doesn't begin with a From line isn't split" with scenarios {
+  joined = on_december(1, [dead("ann")]) + "\n" + mailbox([on_december(2, [cy_full])])
+  with_files([("a", joined)], () => {
+    expect run_command("a") == CommandResult {
+      exit_code: 1,
+      stdout: dead_record("a", "ann"),
+      stderr: "dsn: a: the file may hold more than one message, and only the first was read\n",
+    }
+  })
+}
+
+test "a bounce isn't lost in silence after a cut in a quoted From line" with scenarios {
+  first = on_december(1, [dead("ann")], "ann1", "From: list@x.org\n\n>From the editor")
+  second = on_december(2, [dead("bob")], "bob2")
+  with_files([("a", mailbox_line + first.cut_text("tor").0 + mailbox([second]))], () => {
+    expect run_command("a") == CommandResult {
+      exit_code: 1,
+      stdout: dead_record("a", "ann"),
+      stderr: "dsn: a: {more_mail}\n",
+    }
+  })
+}
+
+test "a bounce doesn't get the Date of one that was cut short in its header" with scenarios {
+  lost = "{mailbox_line}Date: 1 Dec 2026 09:00 +0000\nMessage-ID: <4F"
+  messages = [
+    on_december(5, [dead("ann")], "ann5"),
+    "Subject: From the editor\n" + on_december(5, [dead("ann")], "ann5"),
+  ]
+  with_files([("a", lost + mailbox(messages))], () => {
+    expect run_command("--tally a") == CommandResult {
+      exit_code: 1,
+      stdout: line("ann", "watch", [1, 0, 0, 0, 0], seen("a#2", 5)),
+      stderr: "dsn: a#1: another message begins inside the message's header, so neither was read\n",
+    }
+  })
 }

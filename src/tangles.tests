@@ -1,7 +1,11 @@
+import server/scenarios { CommandResult, run_command }
 import ./bounces { Sequel, read }
+import ./main { with_files }
 import ./readings { addresses_in, addresses_of }
+import ./runs { dead, dead_record, signed_post }
 import ./samples {
-  bounce, either_ending, mailbox_line, multipart, note, report, returned, with_either_ending,
+  bounce, either_ending, mailbox_line, multipart, note, report, report_with, returned,
+  with_either_ending,
 }
 
 // ## A pasted message that shares the boundary
@@ -195,4 +199,25 @@ test "a wrapped bounce is read exactly when no wrapper has a report of its own" 
   has_own = second_parts.first_items(5).any(second => second is :report | :global_report)
   expected: List<Text> = if has_own { [] } else { ["carol"] }
   expect addresses_in(mail) == expected
+}
+
+test "a bounce that's pasted in as the first part isn't read, but one with a footer is"
+    with scenarios {
+  inner = multipart("report", "B", [note, report_with([dead("carol")]), returned(signed_post)])
+  header = "Subject: Undelivered\nmail\nFrom: daemon@x.org\nTo: a@x.org,\nb@x.org\n"
+  files: [(Str, Text)] = [
+    ("wrapped", multipart("mixed", "A", [inner.replace("\"B\"\n", "\"B\"\n{header}")])),
+    ("second", multipart("mixed", "A", [inner, report_with([dead("ann")])])),
+    ("footer", multipart("mixed", "A", [inner.replace("carol", "di"), "\nScanned for viruses."])),
+  ]
+
+  name = each("wrapped", "second")
+  complaint = "the report can't be told from one in the returned message, so it wasn't read"
+  with_files(files, () => {
+    expect run_command("{name} footer") == CommandResult {
+      exit_code: 1,
+      stdout: dead_record("footer", "di"),
+      stderr: "dsn: {name}: {complaint}\n",
+    }
+  })
 }
