@@ -2,7 +2,7 @@ import server/scenarios { CommandResult, run_command }
 import ./entries { Entry, records_of, text_of }
 import ./main { with_files }
 import ./readings { addresses_in, addresses_of }
-import ./runs { dead, line, on_december, seen, signed_post }
+import ./runs { block, dead, dead_record, line, on_december, seen, signed_post }
 import ./samples {
   bounce, mailbox_line, multipart, nested, note, report, report_type, report_with, returned,
   with_either_ending,
@@ -114,6 +114,22 @@ test "a whole report has no problem inside wrappers, even if they're never close
   signed = multipart("signed", "s", [multipart("report", "b", [note, report("outer")])])
   mail = multipart("mixed", "m", [signed.trim_suffix(each("", "\n", "\n--s--\n"))])
   expect read(mail.trim_suffix(each("", "\n--m--\n"))).problems.is_empty()
+}
+
+test "a report that's cut in mid-line gives its records, and the last has warnings" with scenarios {
+  bob = block("bob", "failed", "5.1.1")
+  bob_record = dead_record("a", "bob")
+    .replace(`"5.1.1","status_class":"permanent"`, `null,"status_class":null`)
+    .replace(`"550 No such user","explanation_type":"smtp"`, `null,"explanation_type":null`)
+    .replace("[]", `["unclear_status","may_be_incomplete"]`)
+  whole = bounce("b", [note, report_with([dead("ann"), bob])])
+  with_files([("a", whole.trim_suffix("\n\n--b--\n"))], () => {
+    expect run_command("a") == CommandResult {
+      exit_code: 1,
+      stdout: dead_record("a", "ann") + bob_record,
+      stderr: "dsn: a: the message ends inside its report, so recipients may be missing\n",
+    }
+  })
 }
 
 // ## A second report

@@ -5,7 +5,7 @@ import ./main { with_files }
 import ./readings { addresses_in, addresses_of }
 import ./runs { dead, dead_record, on_december }
 import ./samples {
-  bounce, multipart, note, report, returned, with_either_ending, with_encoded_report,
+  bounce, multipart, note, report, report_with, returned, with_either_ending, with_encoded_report,
 }
 
 const encoded_bounce = with_encoded_report("base64", codec.base64("Final-Recipient: bob"))
@@ -70,13 +70,29 @@ test "a recipient in a wrapper's later part is a problem unless it's in a return
   expect found.problems.is_empty() == is_returned
 }
 
+// ## Through the whole tool
+
+const after_closing = "a recipient comes after the bounce's closing boundary, and wasn't read"
+
 test "a bounce that's joined to a closing boundary isn't lost in silence" with scenarios {
   first = on_december(1, [dead("ann")], "ann1")
   with_files([("a", first.trim_end() + on_december(2, [dead("bob")], "bob2"))], () => {
     expect run_command("a") == CommandResult {
       exit_code: 1,
       stdout: dead_record("a", "ann"),
-      stderr: "dsn: a: a recipient comes after the bounce's closing boundary, and wasn't read\n",
+      stderr: "dsn: a: {after_closing}\n",
+    }
+  })
+}
+
+test "a bounce whose footer names a recipient is read, with a complaint" with scenarios {
+  own = multipart("report", "B", [note, report_with([dead("ann")])])
+  footer = "Content-Type: text/plain\n\nScanned for viruses.\n{dead("bob")}"
+  with_files([("a", multipart("mixed", "W", [own, footer]))], () => {
+    expect run_command("a") == CommandResult {
+      exit_code: 1,
+      stdout: dead_record("a", "ann"),
+      stderr: "dsn: a: {after_closing}\n",
     }
   })
 }

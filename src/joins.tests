@@ -98,3 +98,17 @@ test "a bounce doesn't get the Date of one that was cut short in its header" wit
     }
   })
 }
+
+test "an unclosed bounce that quotes another's From line is read, with a complaint" with scenarios {
+  original = ">{mailbox_line}{on_december(1, [dead("carol")], "C")}"
+  closed = on_december(2, [dead("ann")], "B", original)
+  unclosed = copy closed.trim_suffix("--B--\n")
+  with_files([("closed", mailbox([closed])), ("unclosed", mailbox([unclosed]))], () => {
+    expect run_command("closed") == CommandResult { stdout: dead_record("closed", "ann") }
+    expect run_command("unclosed") == CommandResult {
+      exit_code: 1,
+      stdout: dead_record("unclosed", "ann"),
+      stderr: "dsn: unclosed: {more_mail}\n",
+    }
+  })
+}

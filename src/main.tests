@@ -1,7 +1,7 @@
 // These tests run the real main on a simulated machine.
 import tasks
 import server/scenarios { CommandResult, main_host, run_command, start_command, write_file }
-import ./samples { bounce, note, returned }
+import ./samples { bounce, multipart, note, report_with, returned }
 
 // The tests of other subjects run the tool through this too.
 pub fn with_files(files: [(Str, Text)], scene: fn()) {
@@ -38,6 +38,46 @@ test "a bounce is read from a file or from standard input, with either line endi
     expect run_command("", input: example) == CommandResult { stdout: example_output("-") }
     expect run_command("-", input: example.replace("\n", "\r\n"))
       == CommandResult { stdout: example_output("-") }
+  })
+}
+
+test "every field of a signed bounce comes out under its key" with scenarios {
+  fields = """
+    Original-Envelope-Id: news-49
+    REPORTING-MTA: dns; mx.x.org (main)
+    DSN-Gateway: dns; gate.x.org
+    Received-From-MTA: dns; lists.x.org
+    Arrival-Date: Tue, 1 Dec 2026 05:00:00 +0000 (UTC)
+
+    Original-Recipient: rfc822; Ann@x.org
+    Final-Recipient: RFC822;
+    \t<ann@home.org>
+    Action: Delayed (still trying)
+    Status: 5.2.2 (full)
+    Remote-MTA: dns; mx.home.org
+    Diagnostic-Code: smtp; 552 Mailbox
+        full (over quota)
+    Last-Attempt-Date: Tue, 1 Dec 2026 08:59:00 +0000
+    Final-Log-ID: 4F2A
+    Will-Retry-Until: Sun, 6 Dec 2026
+     05:00:00 +0000
+
+    """
+  signature = "Content-Type: application/pgp-signature\n\nAAAA\n"
+  own = multipart("report", "B", [note, report_with([fields])])
+  with_files([("a", multipart("signed", "S", [own, signature]))], () => {
+    expect run_command("a") == CommandResult {
+      stdout: `{"file":"a","address":"ann@home.org","address_type":"rfc822",`
+        + `"original_address":"Ann@x.org","outcome":"delayed","status":"5.2.2",`
+        + `"status_class":"permanent","explanation":"552 Mailbox full (over quota)",`
+        + `"explanation_type":"smtp","remote_mta":"mx.home.org",`
+        + `"last_attempt_date":"Tue, 1 Dec 2026 08:59:00 +0000",`
+        + `"will_retry_until":"Sun, 6 Dec 2026 05:00:00 +0000","final_log_id":"4F2A",`
+        + `"warnings":[],"report":{"reporting_mta":"mx.x.org","dsn_gateway":"gate.x.org",`
+        + `"received_from_mta":"lists.x.org","original_envelope_id":"news-49",`
+        + `"arrival_date":"Tue, 1 Dec 2026 05:00:00 +0000 (UTC)"}}`
+        + "\n",
+    }
   })
 }
 

@@ -1,9 +1,12 @@
 import codec
+import server/scenarios { CommandResult, run_command }
 import ./bounces { read }
 import ./entries { Entry, records_of, text_of }
 import ./jumbles { Line, accounts_for, jumbled }
+import ./main { with_files }
 import ./readings { addresses_in, addresses_of }
 import ./reports
+import ./runs { dead, dead_record }
 import ./samples { bounce, note, report, report_type, with_either_ending, with_encoded_report }
 
 // A bounce with this text straight after its report's Content-Type.
@@ -26,6 +29,23 @@ test "a report's transfer encoding is undone" {
 
 test "a report that can't be decoded is refused" {
   expect read(with_encoded_report(each("base64", "x-zip"), "RmluY!")) fails :bad_encoding
+}
+
+test "a report that can't be decoded is named, and those around it are read" with scenarios {
+  zoe = dead("zoë").replace("rfc822", "utf-8")
+  files: [(Str, Text)] = [
+    ("a", with_encoded_report("base64", codec.base64(zoe))),
+    ("zip", with_encoded_report("x-zip", dead("bob"))),
+    ("c", with_encoded_report("quoted-printable", zoe.replace("ë@", "=C3=AB@=\n"))),
+  ]
+
+  with_files(files, () => {
+    expect run_command("a zip c") == CommandResult {
+      exit_code: 1,
+      stdout: (dead_record("a", "zoë") + dead_record("c", "zoë")).replace("rfc822", "utf-8"),
+      stderr: "dsn: zip: the report's transfer encoding is unknown or damaged\n",
+    }
+  })
 }
 
 test "quoted-printable is undone in the part's header" {
