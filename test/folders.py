@@ -4,22 +4,12 @@ import json
 import os
 import subprocess
 
-BOUNCE = """\
-Content-Type: multipart/report; boundary=b
-
---b
-Content-Type: message/delivery-status
-
-Final-Recipient: rfc822; {}
-Action: delayed
---b--
-"""
+from support import bounce, save
 
 
-def save(path, address):
-    os.makedirs(os.path.dirname(path), exist_ok=True)
-    with open(path, "w") as file:
-        file.write(BOUNCE.format(address))
+def save_for(path, address):
+    report = f"Final-Recipient: rfc822; {address}\nAction: delayed"
+    save(path, bounce("b", report, returned=None, note=None))
 
 
 def read(key, *arguments, cwd="."):
@@ -29,8 +19,8 @@ def read(key, *arguments, cwd="."):
     return [json.loads(line)[key] for line in run.stdout.splitlines()]
 
 
-save("box/cur/a", "ann")
-save("other/b", "bob")
+save_for("box/cur/a", "ann")
+save_for("other/b", "bob")
 os.symlink("cur/a", "box/to-file")
 os.symlink("../other", "box/to-folder")
 os.symlink(".", "box/loop")
@@ -53,5 +43,5 @@ assert read("file", "box/empty") == []
 # A byte that isn't UTF-8 is sorted as itself, and not as the character that stands in for it.
 names = [b"-", b"a\nb", b"a b", b"a:2,S", b"a\\b", b"\x80", "é".encode(), b"\xff"]
 for number, name in enumerate(names):
-    save(b"odd/" + name, number)
+    save_for(b"odd/" + name, number)
 assert read("address", "odd") == [str(number) for number in range(len(names))]

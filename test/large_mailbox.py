@@ -1,43 +1,22 @@
 #!/usr/bin/env python3
 """Reads mailboxes of 30,000 bounces, and a few awkward ones, with the built $PROGRAM."""
 import datetime
-import json
-import os
-import subprocess
-import time
+
+from support import bounce, date_field, dead, run, save
 
 COUNT = 30_000
 FROM_LINE = "From MAILER-DAEMON Thu Dec 31 09:00:00 2026\n"
 POST = "From: list@x.org\n\n" + "This is one line of the list's news.\n" * 50
 
 
-def bounce(number, returned=POST, is_closed=True):
+def numbered(number, returned=POST, is_closed=True):
     day = datetime.date(2026, 12, 1 + number % 31)
-    return (
-        f"Date: {day:%d %b %Y} 09:00 +0000\n"
-        f"Content-Type: multipart/report; boundary=b{number}\n\n"
-        f"--b{number}\nContent-Type: message/delivery-status\n\n"
-        f"Final-Recipient: rfc822; {number % 20_000}@x.org\nAction: failed\nStatus: 5.1.1\n\n"
-        f"--b{number}\nContent-Type: message/rfc822\n\n{returned}\n"
-    ) + (f"--b{number}--\n" if is_closed else "")
+    report = dead(f"{number % 20_000}@x.org")
+    return date_field(day) + bounce(f"b{number}", report, returned, note=None, is_closed=is_closed)
 
 
 def mailbox(messages):
     return "".join(f"{FROM_LINE}{message}\n" for message in messages)
-
-
-def save(path, text):
-    with open(path, "w") as file:
-        file.write(text)
-
-
-def run(title, *arguments, problems=0):
-    started = time.monotonic()
-    done = subprocess.run([os.environ["PROGRAM"], *arguments], capture_output=True)
-    print(f"{title}: {time.monotonic() - started:.1f} s")
-    assert done.returncode == min(problems, 1), (title, done.returncode, done.stderr[:500])
-    assert len(done.stderr.splitlines()) == problems, (title, done.stderr[:500])
-    return [json.loads(line) for line in done.stdout.splitlines()]
 
 
 def files_in(title, text, problems=0):
@@ -45,9 +24,8 @@ def files_in(title, text, problems=0):
     return [record["file"] for record in run(title, "awkward", problems=problems)]
 
 
-bounces = [bounce(number) for number in range(COUNT)]
+bounces = [numbered(number) for number in range(COUNT)]
 save("month", mailbox(bounces))
-os.mkdir("box")
 for number, mail in enumerate(bounces):
     save(f"box/{number + 1:05}", mail)
 
@@ -64,26 +42,26 @@ for line in expected:
 assert run("a mailbox, tallied", "--tally", "month") == expected
 
 names = [f"awkward#{number + 1}" for number in range(COUNT)]
-unclosed = [bounce(number, POST + "-- \nThe list\n", is_closed=False) for number in range(COUNT)]
+unclosed = [numbered(number, POST + "-- \nThe list\n", is_closed=False) for number in range(COUNT)]
 assert files_in("no bounce is closed", mailbox(unclosed)) == names
 
-returning = mailbox([bounce(COUNT, mailbox(bounces))])
+returning = mailbox([numbered(COUNT, mailbox(bounces))])
 assert files_in("a bounce returns the whole mailbox", returning, problems=COUNT) == names[:1]
 
 closings = "".join(f"--b{number}--\n" for number in reversed(range(COUNT)))
 assert files_in("deep nesting", mailbox(unclosed) + closings, problems=COUNT - 1) == names[:1]
 
 quoting = POST + "Content-Type: a/b; boundary=c\n" * 200_000 + "--d\n" * 500_000
-assert files_in("many boundaries", mailbox([bounce(0, quoting), bounce(1)])) == names[:2]
+assert files_in("many boundaries", mailbox([numbered(0, quoting), numbered(1)])) == names[:2]
 
 reply = "Content-Type: multipart/mixed; boundary=post\n\nI'm away.\n"
 between = mailbox([reply] + bounces[1:] + [POST + "--post--\n"])
 assert files_in("a reply copies a post's type", between, problems=2) == names[1:]
 
-appended = "".join(FROM_LINE + mail.rstrip() + "\n" for mail in unclosed) + "\n" + mailbox([bounce(COUNT)])
+appended = "".join(FROM_LINE + mail.rstrip() + "\n" for mail in unclosed) + "\n" + mailbox([numbered(COUNT)])
 assert files_in("no empty lines", appended, problems=1) == names[:2]
 
 header = "Subject: " + "From " * 100_000 + "\n"
 quoting = POST + "From " * 1_000_000 + "\n" + f">{FROM_LINE}" * 200_000
-flooded = mailbox([header + bounce(0, quoting, is_closed=False), bounce(1)])
+flooded = mailbox([header + numbered(0, quoting, is_closed=False), numbered(1)])
 assert files_in("many From lines", flooded) == names[:2]
