@@ -1,5 +1,6 @@
 From: MAILER-DAEMON@mx.example.net (Mail Delivery System)
 To: list-bounces@lists.example.org
+Date: Wed, 6 Jan 2027 09:00:05 +0000
 Subject: Undelivered Mail Returned to Sender
 MIME-Version: 1.0
 Content-Type: multipart/report; report-type=delivery-status;

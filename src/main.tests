@@ -204,7 +204,23 @@ test "what can't be read beneath a folder is named, and the rest is still read" 
   })
 }
 
-// ## README.md
+// ## The examples
+
+test "the example bounce has a Date, so it can be tallied" with scenarios {
+  with_files([("in", example)], () => {
+    expect run_command("--tally in") == CommandResult {
+      stdout: `{"address":"ann@example.org","advice":"watch",`
+        + `"days":{"hard":1,"soft":0,"unclear":0,"blocked":0,"delayed":0},`
+        + `"evidence":{"file":"in","day":"2027-01-06","status":"5.1.1",`
+        + `"explanation":"550 5.1.1 <ann@example.com>: Recipient address rejected: User unknown"}}`
+        + "\n"
+        + `{"address":"bob@example.com","advice":"keep",`
+        + `"days":{"hard":0,"soft":0,"unclear":0,"blocked":0,"delayed":1},`
+        + `"evidence":{"file":"in","day":"2027-01-06","status":"4.2.2","explanation":null}}`
+        + "\n",
+    }
+  })
+}
 
 const readme: Str = embed "../README.md"
 const example_box = embed "../examples/box/"
