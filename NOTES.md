@@ -7,10 +7,10 @@
    person's address is never on a failed record, in either key.
 3. A field that's folded across several lines comes out whole.
 4. Each recipient gets one record, which has their own fields and nobody else's.
-5. Nothing is lost in silence. Each bounce in a file is read once, in full and with its own Date, or I'm
-   told that something in that file wasn't read. That holds wherever a bounce in a mailbox is cut short,
-   and for a Final-Recipient after a closing boundary, outside any returned message. If a bounce can't
-   be read, the others still are.
+5. Nothing is lost in silence. If a bounce can't be read, or only part of it can, I'm told, and the
+   other bounces are still read. That includes a Final-Recipient after a closing boundary, outside any
+   returned message. Each bounce in a mailbox is read once, with its own Date wherever the one before it
+   is cut short, or I'm told that something in that file wasn't read.
 6. Nobody is advised `drop` without `--drop-after` different days of hard failures of their own since
    their last delivery. Delayed, blocked and unclear records never count toward it.
 7. Reading a bounce twice, or the bounces in another order, changes nobody's `days` or `advice`.
