@@ -23,6 +23,7 @@ pub data LooseEnds {
 
 pub data Delimiter { boundary: [u8], is_closing: Bool }
 
+// The piece begins with its From line.
 pub fn of(piece: [u8]) -> LooseEnds {
   var scan = Scan {}
   for mail in messages_in(piece) { scan.add_message(mail) }
@@ -40,11 +41,11 @@ pub fn of(piece: [u8]) -> LooseEnds {
 // Further messages may have been appended with no empty line ahead of them.
 fn messages_in(piece: [u8]) -> List<[u8]> {
   var messages = List<[u8]>(), start = 0
-  for at in from_lines.find_unquoted(piece) {
-    if at == 0 { continue }
 
-    messages.push(piece[start..at])
-    start = at
+  // The piece's first byte is left out, so that its own From line isn't looked at.
+  for at in from_lines.find_unquoted(piece[1..]) {
+    messages.push(piece[start..at + 1])
+    start = at + 1
   }
 
   messages.push(piece[start..])
